@@ -1,0 +1,20 @@
+# Notes
+
+## Open questions
+- **May rows and columns be renumbered separately?** Taken as yes, so rectangular matrices can be
+  duplicates too. A transpose isn't a renumbering. Independent blocks are defined to match.
+- **What if the search tries everything and finds no renumbering?** SPEC.md says that such matrices
+  "remain possible matches", so they do, and the reply says how the search ended.
+- **Must each selected file have every requested property?** Taken as no: a property is covered
+  when at least one file of the set has it.
+- **Who may call?** A bug report's matrix may be private, so even reading takes a maintainer's
+  token. All maintainers share one library.
+
+## Rules that must always hold
+1. I download exactly the bytes that were uploaded, even after a crash.
+2. The symmetry, distance from the diagonal and blocks that I'm told are those of my matrix.
+3. Two matrices are called duplicates only when a renumbering has been found and checked entry by
+   entry.
+4. A renumbered copy is never missed: it's at least a possible match.
+5. A selected set never exceeds my budget.
+6. A selected set names every property that I asked for and didn't get, and no other.
