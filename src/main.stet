@@ -1,0 +1,48 @@
+// A library of test matrices, shared by a project's maintainers.
+//
+// What must never happen, and what stops it:
+// - A stored file changes. Its id is its SHA-256, and `State.rules` refuses any edit to its row.
+
+import cores
+import settings
+import system
+import server/attachments
+import server/auth
+import server/config
+import server/http
+import server/saved_state
+import ./file_routes
+import ./state { database }
+
+const store_options = saved_state.Options {
+  files: attachments.Options { max_bytes_per_owner: system.no_limit, max_files_per_owner: 100_000 },
+}
+
+fn add_routes(edit router: http.Router<Text>) {
+  file_routes.add_routes(edit router)
+  router.health("/healthz", () => true)
+}
+
+fn main() {
+  system.private_file_modes()  // so that this machine's other users can't read what it saves
+  host = settings.host("HOST") else "127.0.0.1"
+  port = settings.port("PORT") else 8080
+  maintainers = config.tokens_from_env("MAINTAINER_TOKENS")
+  http_config = http.Config { max_body: 65_536, logged_params: ["id"] }
+
+  // Check the settings first, since opening the data may upgrade it, and that can't be undone.
+  http_config.validate(host)
+  with saved_state.Store = database.open(store_options) {
+    cores.each(config.core_count(port), _ => {
+      http.serve(
+        host,
+        port,
+        http_config,
+        request => auth.by_token(request.bearer(), maintainers),
+        http.coded_errors,
+        add_routes,
+        store: database.upkeep(),
+      )
+    })
+  }
+}

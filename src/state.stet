@@ -1,0 +1,36 @@
+// The stored data, and the rules that every change to it has to pass.
+import server/attachments
+import server/saved_state { Tx }
+import server/store
+
+// The SHA-256 of a file's bytes, in hex.
+pub type FileId = Text
+
+pub type FileName = Text where 1 <= it.size <= 255
+
+pub data StoredFile {
+  name: FileName,
+  uploaded_by: Text,
+  uploaded_at: Moment,
+  contents: attachments.File,
+}
+
+pub type State { pub files: store.Table<FileId, StoredFile> = store.Table() }
+pub State is store.Tables
+
+pub const database = saved_state.Database<State>.new()
+
+pub State is saved_state.Stored {
+  keeps_files = true
+
+  fn rules(before: State, after: State, edit tx: Tx) {
+    State { files } = after  // A new table won't compile until it's listed here.
+
+    are_intact = files.all_changes(before.files, (id, old_file, new_file) => {
+      file = new_file else return true
+      old_file is none and file.contents.sha256 == id
+    })
+
+    tx.guard_rule("a file is stored under its hash, and never edited", are_intact)
+  }
+}
