@@ -1,5 +1,6 @@
 // The routes that add, describe, send and remove files.
 import codec
+import error
 import json { Json }
 import sha256
 import server/attachments
@@ -15,6 +16,10 @@ const quota_owner = "library"
 pub fn add_routes(edit router: http.Router<Text>) {
   uploading = http.Options { max_body: max_file_bytes, memory: 1 << 30, cpu: 5s, time_limit: 2m }
   router.with(uploading, group => group.write("POST /matrices", upload))
+  router.read("GET /matrices", list)
+  router.read("GET /matrices/:id", show)
+  router.stream("GET /matrices/:id/file", download)
+  router.write("DELETE /matrices/:id", delete)
 }
 
 data Description is Json {
@@ -61,4 +66,36 @@ fn upload(caller: SignedIn<Text>, request: Request, naming: Naming, body: http.B
       Created(describe(id, file)).respond()
     },
   )
+}
+
+type PageSize = Int where 1 <= it <= 200
+data Listing is http.Query { from: Text = "", limit: PageSize = 50 }
+
+data Page { matrices: List<Description>, next: Text? }
+Page is Json { writes_null = true }
+
+fn list(_: SignedIn<Text>, request: Request, listing: Listing) -> Page {
+  database.read(request, state => {
+    page =
+      state.files.all().page(listing.from, listing.limit, (id, file) => some(describe(id, file)))
+    Page { matrices: page.items, next: page.next }
+  })
+}
+
+fn show(_: SignedIn<Text>, request: Request, id: Str) -> Description {
+  database.read(request, state => describe(id, error.found(state.files.get(id))))
+}
+
+fn download(_: SignedIn<Text>, edit out: http.Stream, request: Request, id: Str) {
+  file = database.read(request, state => error.found(state.files.get(id)))
+  folder = database.upload_folder()
+  attachments.send(request, folder, file.contents, "application/octet-stream", file.name, edit out)
+}
+
+fn delete(caller: SignedIn<Text>, request: Request, id: Str) -> Response {
+  database.write(request, caller, (state, _) => {
+    if not state.files.has(id) { fail error.not_found() }
+    state.files.remove(id)
+    http.empty(204)
+  })
 }

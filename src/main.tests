@@ -1,6 +1,6 @@
 // These tests run the real server on a simulated network, disk and clock.
 import tasks
-import server/scenarios { Reply, TestClient, anonymous, as_user, kill, start }
+import server/scenarios { Reply, TestClient, anonymous, as_user, kill, power_loss, start }
 
 with scenarios
 
@@ -18,6 +18,9 @@ fn ann() -> TestClient {
 fn upload(text: Str, name: Str = "a.mtx") -> Reply {
   ann().post("/matrices?name={name}", text, :text)
 }
+
+// Uploads a file, and returns its id.
+fn add(text: Str) -> Text { upload(text).text_at("id") }
 
 fn lower() -> Text { "{banner}\n2 2 3\n1 1 1\n2 1 2\n2 2 3\n" }
 
@@ -43,8 +46,50 @@ test "when two requests upload the same bytes at once, only one adds them" {
 
 test "only a maintainer may call" {
   with_server(() => {
+    id = add(lower())
     for stranger in [anonymous(), as_user("bo").with_header("authorization", "Bearer a-guess")] {
       expect stranger.post("/matrices?name=a.mtx", lower(), :text).status() == 401
+      expect stranger.delete("/matrices/{id}").status() == 401
+      for path in ["", "/{id}", "/{id}/file"] {
+        expect stranger.get("/matrices{path}").status() == 401
+      }
     }
+  })
+}
+
+test "a download has exactly the bytes that were uploaded" {
+  with_server(() => {
+    latin_1: [u8] = [0xe9]
+    odd = concat([banner, "\r\n% caf", latin_1, "\r\n\r\n 1\t1  1 \r\n1 1 1.500E+00"])
+    id = ann().call_with_bytes("POST", "/matrices?name=odd.mtx", odd).text_at("id")
+    power_loss()
+    start([])
+    expect ann().get("/matrices/{id}/file").bytes() == odd
+  })
+}
+
+test "whatever fails, an acknowledged file is kept whole, and a retry doesn't store it twice" {
+  with_server(() => {
+    first = simulate(() => upload(lower()))
+    retry = upload(lower())
+    if first.end is :status(201) { expect retry.status() == 200 }
+    expect ann().get("/matrices/{retry.text_at("id")}/file").body == lower()
+    expect ann().get("/matrices").int_at("matrices.size") == 1
+  })
+}
+
+test "files are listed in pages, and a deleted one is gone" {
+  with_server(() => {
+    ids = [1, 2, 3].map(value => add("{banner}\n1 1 1\n1 1 {value}\n")).sorted()
+    first = ann().get("/matrices?limit=2")
+    second = ann().get("/matrices?limit=2&from={first.text_at("next")}")
+    expect first.int_at("matrices.size") == 2 and second.text_at("matrices.0.id") == ids[2]
+    expect second.json_at("next") == "null"
+
+    path = "/matrices/{ids[0]}"
+    expect ann().get(path).body == first.json_at("matrices.0")
+    expect ann().delete(path).status() == 204
+    expect ann().get(path).status() == 404 and ann().get("{path}/file").status() == 404
+    expect ann().delete(path).status() == 404
   })
 }
