@@ -6,6 +6,8 @@ import sha256
 import server/attachments
 import server/http { Created, Reply, Request, Response, SignedIn }
 import server/verbs { Verbs }
+import ./matrix { max_dimension, max_entries }
+import ./matrix_market { Invalid }
 import ./state { database, FileId, FileName, StoredFile }
 
 const max_file_bytes = 64 << 20
@@ -40,10 +42,32 @@ fn describe(id: Str, file: StoredFile) -> Description {
   }
 }
 
+fn refusal(invalid: Invalid) -> error.Error {
+  reason: error.Sentence = match invalid {
+    :too_large => {
+      return error.new(
+        413,
+        "the limit is {max_dimension} rows or columns, and {max_entries} entries",
+      )
+    }
+    :bad_banner => "line 1 must be like: %%MatrixMarket matrix coordinate real general"
+    :bad_size_line => "expected the counts of rows, columns and entries, square unless general"
+    :bad_position(line) => "line {line}: the row or column isn't in the matrix"
+    :bad_value(line) => "line {line}: expected a row, a column and a value that fits line 1's kind"
+    :bad_diagonal(line) => "line {line}: line 1's symmetry rules out this value on the diagonal"
+    :wrong_count(declared) =>
+      "the file doesn't list exactly the {declared} entries that it declares"
+    :repeated(row, column) => "row {row}, column {column} is given more than once"
+  }
+
+  error.bad_request(reason, code: "invalid_matrix")
+}
+
 data Naming is http.Query { name: FileName }
 
 // The same bytes always get the same id, so an upload is safe to send again.
 fn upload(caller: SignedIn<Text>, request: Request, naming: Naming, body: http.Body) -> Response {
+  _ = request.compute(() => matrix_market.parse(body.bytes).field catch e { fail refusal(e) })
   id = request.compute(() => codec.hex(sha256.sha256(body.bytes)))
   folder = database.upload_folder()
   attachments.create_many(

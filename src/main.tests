@@ -93,3 +93,13 @@ test "files are listed in pages, and a deleted one is gone" {
     expect ann().delete(path).status() == 404
   })
 }
+
+test "a file that isn't a matrix is refused with the reason, and isn't stored" {
+  with_server(() => {
+    refused = upload("{banner}\n2 2 1\n3 1 1\n")
+    expect refused.status() == 400 and refused.text_at("error") == "invalid_matrix"
+    expect refused.text_at("message") == "line 3: the row or column isn't in the matrix"
+    expect upload("{banner}\n2000001 1 0\n").status() == 413
+    expect ann().get("/matrices").int_at("matrices.size") == 0
+  })
+}

@@ -1,0 +1,145 @@
+// Reads the coordinate form of a Matrix Market file.
+import ./matrix { Dimension, Entry, Matrix, Value, max_dimension, max_entries }
+
+// The kind of value that a file says it holds, and how many numbers it writes for each.
+pub table Field | numbers: Int {
+  real          | 1
+  integer       | 1
+  complex       | 2
+  pattern       | 0
+}
+
+// With any storage but `general`, an entry stands for its mirror image too.
+table Storage    | word: Str {
+  general        | "general"
+  symmetric      | "symmetric"
+  skew_symmetric | "skew-symmetric"
+  hermitian      | "hermitian"
+}
+
+pub data MatrixFile { field: Field, matrix: Matrix }
+
+// Why a file was refused. Lines, rows and columns count from 1.
+pub type Invalid =
+  | bad_banner
+  | bad_size_line
+  | too_large
+  | bad_position(line: Int)
+  | bad_value(line: Int)
+  | bad_diagonal(line: Int)
+  | wrong_count(declared: Int)
+  | repeated(row: Int, column: Int)
+
+data Banner { field: Field, storage: Storage }
+data SizeLine { rows: Dimension, columns: Dimension, count: Int }
+
+// A larger integer could be rounded, and two different matrices would then compare as equal.
+const max_exact_integer = 1 << 53
+
+pub fn parse(bytes: [u8]) -> MatrixFile {
+  (first_line, rest) = bytes.cut('\n')
+  banner = parse_banner(first_line) else fail Invalid.bad_banner
+  body = rest else fail Invalid.bad_size_line
+
+  var size_line: SizeLine? = none, entries = List<Entry>(), line_number = 1, listed = 0
+  for line in body.split('\n') {
+    line_number += 1
+    text = line.trim()
+    if text.is_empty() or text.starts_with("%") { continue }
+
+    if size_line is some(size) {
+      listed += 1
+      entry = parse_entry(text, line_number, banner.field, size)
+      entries.push(entry)
+      if mirror_image(entry, line_number, banner.storage) is some(image) { entries.push(image) }
+      if entries.size > max_entries { fail Invalid.too_large }
+    } else {
+      size_line = parse_size_line(text, banner.storage)
+    }
+  }
+
+  size = size_line else fail Invalid.bad_size_line
+  if listed != size.count { fail Invalid.wrong_count(size.count) }
+  built = Matrix(size.rows, size.columns, entries) catch repeat {
+    fail Invalid.repeated(Int(repeat.row) + 1, Int(repeat.column) + 1)
+  }
+
+  MatrixFile { field: banner.field, matrix: built }
+}
+
+// No valid line has more than five words, so this stops at six, however long the line is.
+fn first_words(line: [u8]) -> List<[u8]> {
+  var words = List<[u8]>()
+  for word in line.words() {
+    words.push(word)
+    if words.size == 6 { break }
+  }
+
+  words
+}
+
+fn parse_banner(line: [u8]) -> Banner? {
+  words = first_words(line).map(word => word.lower_ascii().utf8_lossy())
+  ["%%matrixmarket", "matrix", "coordinate", field, storage] = words else return none
+  Banner {
+    field: try Field.from_name(field),
+    storage: try Storage.all.first_where(known => known.word == storage),
+  }
+}
+
+fn parse_size_line(line: [u8], storage: Storage) -> SizeLine {
+  numbers = first_words(line).map(word => word.to_int())
+  [some(rows), some(columns), some(count)] = numbers else fail Invalid.bad_size_line
+  if rows < 0 or columns < 0 or count < 0 { fail Invalid.bad_size_line }
+  if storage is not :general and rows != columns { fail Invalid.bad_size_line }
+  if max(rows, columns) > max_dimension or count > max_entries { fail Invalid.too_large }
+  SizeLine { rows, columns, count }
+}
+
+fn parse_entry(line: [u8], line_number: Int, field: Field, size: SizeLine) -> Entry {
+  words = first_words(line)
+  if words.size != 2 + field.numbers { fail Invalid.bad_value(line_number) }
+  Entry {
+    row: parse_index(words[0], size.rows) else fail Invalid.bad_position(line_number),
+    column: parse_index(words[1], size.columns) else fail Invalid.bad_position(line_number),
+    value: parse_value(words[2..], field) else fail Invalid.bad_value(line_number),
+  }
+}
+
+fn parse_index(word: [u8], size: Dimension) -> u32? {
+  number = try word.to_int()
+  if 1 <= number <= size { u32(number - 1) } else { none }
+}
+
+fn parse_value(words: [[u8]], field: Field) -> Value? {
+  require words.size == field.numbers
+
+  match field {
+    :real => Value(try parse_float(words[0]))
+    :integer => Value(try parse_exact_integer(words[0]))
+    :complex => Value(try parse_float(words[0]), try parse_float(words[1]))
+    :pattern => Value(1.0)
+  }
+}
+
+// An infinity or a NaN is often the very thing that a bug report is about.
+fn parse_float(word: [u8]) -> F64? { word.to_float() else word.to_inf_or_nan() }
+
+fn parse_exact_integer(word: [u8]) -> F64? {
+  number = try word.to_int()
+  if -max_exact_integer <= number <= max_exact_integer { F64(number) } else { none }
+}
+
+// The other entry that this one stands for, if any. One on the diagonal has to be its own image.
+fn mirror_image(entry: Entry, line_number: Int, storage: Storage) -> Entry? {
+  value = match storage {
+    :general => return none
+    :symmetric => entry.value
+    :skew_symmetric => entry.value.negated()
+    :hermitian => entry.value.conjugate()
+  }
+
+  if entry.row != entry.column { return Entry { row: entry.column, column: entry.row, value } }
+  if value != entry.value { fail Invalid.bad_diagonal(line_number) }
+  none
+}

@@ -1,0 +1,77 @@
+import ./grids { matrix_of, sparse }
+
+// Parses a file of this kind, whose other lines are separated by semicolons.
+fn read_file(kind: Str, lines: Str) -> Matrix {
+  parse("%%MatrixMarket matrix coordinate {kind}\n{lines.replace(";", "\n")}").matrix
+}
+
+test "order, spelling, comments and explicit zeros don't change the matrix" {
+  expected = matrix_of("0 1.5 0; -2 0 0")
+  expect read_file("real general", "2 3 2;1 2 1.5;2 1 -2") == expected
+  expect read_file("REAL General\r", "% hi\r;;2 3 3\r; 2\t1 -2e0;%;2 3 -0.0;1 2 +.15E1;")
+    == expected
+}
+
+test "each kind of value is read" {
+  expect read_file("pattern general", "1 2 1;1 2") == matrix_of("0 1")
+  expect read_file("integer general", "1 1 1;1 1 -9007199254740992")
+    == matrix_of("-9007199254740992")
+  expect read_file("complex general", "1 1 1;1 1 0 -2") == sparse([[Value(0.0, -2.0)]])
+  expect read_file("real general", "1 1 1;1 1 -Inf") == sparse([[Value(-F64.infinity())]])
+  expect read_file("real general", "1 1 1;1 1 nan") == read_file("real general", "1 1 1;1 1 -NaN")
+  expect read_file("real general", "0 0 0").entries.is_empty()
+}
+
+test "half a matrix is mirrored" {
+  expect read_file("real symmetric", "2 2 2;1 1 5;2 1 3") == matrix_of("5 3; 3 0")
+  expect read_file("real symmetric", "2 2 1;1 2 3") == matrix_of("0 3; 3 0")
+  expect read_file("real skew-symmetric", "2 2 1;2 1 3") == matrix_of("0 -3; 3 0")
+  expect read_file("complex hermitian", "2 2 2;1 1 5 0;2 1 3 4")
+    == sparse([[Value(5.0), Value(3.0, -4.0)], [Value(3.0, 4.0), Value(0.0)]])
+}
+
+test "a bad banner or size line is refused" {
+  expect parse("") fails Invalid.bad_banner
+  expect parse("%%MatrixMarket matrix array real general\n1 1\n1") fails Invalid.bad_banner
+  expect read_file("real general extra", "0 0 0") fails Invalid.bad_banner
+  for line in ["", "1 1", "1 1 0 0", "-1 1 0", "1 1 -1", "1 x 0"] {
+    expect read_file("real general", line) fails Invalid.bad_size_line
+  }
+
+  expect read_file("real symmetric", "1 2 0") fails Invalid.bad_size_line
+  expect read_file("real general", "2000000 2000000 0").rows == 2_000_000
+  for line in ["2000001 1 0", "1 2000001 0", "1 1 2000001"] {
+    expect read_file("real general", line) fails Invalid.too_large
+  }
+}
+
+test "a bad entry is refused, with its line" {
+  for line in ["0 1 1", "3 1 1", "1 4 1", "1.0 1 1"] {
+    expect read_file("real general", "%;2 3 1;{line}") fails Invalid.bad_position(4)
+  }
+
+  for line in ["1", "1 1", "1 1 2 3", "1 1 x", "1 1 1e999"] {
+    expect read_file("real general", "1 1 1;{line}") fails Invalid.bad_value(3)
+  }
+
+  for value in ["1.5", "9007199254740993", "-9007199254740993"] {
+    expect read_file("integer general", "1 1 1;1 1 {value}") fails Invalid.bad_value(3)
+  }
+
+  expect read_file("real skew-symmetric", "1 1 1;1 1 2") fails Invalid.bad_diagonal(3)
+  expect read_file("complex hermitian", "1 1 1;1 1 2 1") fails Invalid.bad_diagonal(3)
+}
+
+test "a file that's cut short, too long or ambiguous is refused" {
+  expect read_file("real general", "2 2 2;1 1 1") fails Invalid.wrong_count(2)
+  expect read_file("real general", "2 2 1;1 1 1;2 2 1") fails Invalid.wrong_count(1)
+  expect read_file("real general", "2 2 3;2 1 1;1 1 1;2 1 0") fails Invalid.repeated(2, 1)
+  expect read_file("real symmetric", "2 2 2;2 1 1;1 2 1") fails Invalid.repeated(1, 2)
+}
+
+test "damage to a file never causes a panic" (at: u8, damage: List<u8>) {
+  whole = "%%MatrixMarket matrix coordinate complex hermitian\n3 3 2\n1 1 5 0\n3 2 1e3 -4\n".bytes
+  cut = Int(at) % whole.size
+  file = parse(concat([whole[..cut], damage, whole[cut + 1..]])) catch _ { return }
+  expect file.matrix.entries.map(entry => entry.position()).is_sorted()
+}
