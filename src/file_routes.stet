@@ -6,9 +6,11 @@ import sha256
 import server/attachments
 import server/http { Created, Reply, Request, Response, SignedIn }
 import server/verbs { Verbs }
+import ./analysis { Analysis, analyze }
 import ./matrix { max_dimension, max_entries }
-import ./matrix_market { Invalid }
+import ./matrix_market { Field, Invalid }
 import ./state { database, FileId, FileName, StoredFile }
+import ./structure { Structure }
 
 const max_file_bytes = 64 << 20
 
@@ -30,6 +32,8 @@ data Description is Json {
   bytes: Int,
   uploaded_by: Text,
   uploaded_at: Moment,
+  field: Field,
+  structure: Structure,
 }
 
 fn describe(id: Str, file: StoredFile) -> Description {
@@ -39,6 +43,8 @@ fn describe(id: Str, file: StoredFile) -> Description {
     bytes: file.contents.blob.size,
     uploaded_by: file.uploaded_by,
     uploaded_at: file.uploaded_at,
+    field: file.analysis.field,
+    structure: file.analysis.structure,
   }
 }
 
@@ -63,12 +69,19 @@ fn refusal(invalid: Invalid) -> error.Error {
   error.bad_request(reason, code: "invalid_matrix")
 }
 
+data Examined { id: FileId, analysis: Analysis }
+
+fn examine(bytes: [u8]) -> Examined {
+  file = matrix_market.parse(bytes) catch invalid { fail refusal(invalid) }
+  Examined { id: codec.hex(sha256.sha256(bytes)), analysis: analyze(file) }
+}
+
 data Naming is http.Query { name: FileName }
 
 // The same bytes always get the same id, so an upload is safe to send again.
 fn upload(caller: SignedIn<Text>, request: Request, naming: Naming, body: http.Body) -> Response {
-  _ = request.compute(() => matrix_market.parse(body.bytes).field catch e { fail refusal(e) })
-  id = request.compute(() => codec.hex(sha256.sha256(body.bytes)))
+  examined = request.compute(() => examine(body.bytes))
+  id = examined.id
   folder = database.upload_folder()
   attachments.create_many(
     caller,
@@ -84,6 +97,7 @@ fn upload(caller: SignedIn<Text>, request: Request, naming: Naming, body: http.B
         uploaded_by: tx.user_id,
         uploaded_at: tx.now,
         contents: saved[0],
+        analysis: examined.analysis,
       }
 
       state.files.insert(id, file)

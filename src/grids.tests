@@ -1,4 +1,5 @@
 // Small dense matrices, which tests can write out or generate.
+import random
 import ./matrix { Entry, Matrix, Value }
 
 pub type Grid = List<List<Value>>
@@ -20,3 +21,27 @@ pub fn sparse(cells: Grid) -> Matrix {
 }
 
 pub fn matrix_of(text: Str) -> Matrix { sparse(grid(text)) }
+
+// A grid of up to `max_side` rows and columns. It has few kinds of value, and is often square and
+// mirrored, so that ties and symmetries are common.
+pub fn random_grid(edit rng: random.Rng, max_side: Int) -> Grid {
+  palette = [Value(1.0), Value(-1.0), Value(1.0, 2.0), Value(1.0, -2.0), Value(0.0, 3.0)]
+  rows = 1 + rng.below(max_side)
+  columns = if rng.below(2) == 0 { rows } else { 1 + rng.below(max_side) }
+  (kinds, density) = (1 + rng.below(palette.size), rng.float())
+  var cells = List.filled_by(rows, _ => List.filled_by(columns, _ => {
+    if rng.float() < density { palette[rng.below(kinds)] } else { Value(0.0) }
+  }))
+
+  if rows == columns and rng.below(2) == 0 {
+    kind = rng.below(3)
+    for row in 0..rows {
+      for column in 0..row {
+        value = cells[row][column]
+        cells[column][row] = [value, value.negated(), value.conjugate()][kind]
+      }
+    }
+  }
+
+  cells
+}

@@ -103,3 +103,13 @@ test "a file that isn't a matrix is refused with the reason, and isn't stored" {
     expect ann().get("/matrices").int_at("matrices.size") == 0
   })
 }
+
+test "a stored file's structure is described" {
+  with_server(() => {
+    shown = ann().get("/matrices/{add(lower())}")
+    expect shown.text_at("field") == "real" and shown.int_at("structure.nonzeros") == 3
+    expect shown.json_at("structure.symmetry.structural") == "false"
+    expect shown.json_at("structure.bandwidth") == `{"lower":1,"upper":0}`
+    expect shown.json_at("structure.blocks.largest") == `{"rows":2,"columns":2,"nonzeros":3}`
+  })
+}

@@ -2,6 +2,7 @@
 import server/attachments
 import server/saved_state { Tx }
 import server/store
+import ./analysis { Analysis }
 
 // The SHA-256 of a file's bytes, in hex.
 pub type FileId = Text
@@ -13,6 +14,7 @@ pub data StoredFile {
   uploaded_by: Text,
   uploaded_at: Moment,
   contents: attachments.File,
+  analysis: Analysis,
 }
 
 pub type State { pub files: store.Table<FileId, StoredFile> = store.Table() }

@@ -1,5 +1,7 @@
 // These tests break each rule in `State.rules` on purpose. The routes never do, so nothing else
 // would notice if a rule were weakened or removed.
+import ./grids { matrix_of }
+import ./matrix_market { MatrixFile }
 
 fn file_of(text: Str) -> StoredFile {
   StoredFile {
@@ -7,6 +9,7 @@ fn file_of(text: Str) -> StoredFile {
     uploaded_by: "ann",
     uploaded_at: Moment.epoch(),
     contents: attachments.fake_file(text),
+    analysis: analysis.analyze(MatrixFile { field: :real, matrix: matrix_of("1") }),
   }
 }
 
