@@ -34,6 +34,7 @@ data Description is Json {
   uploaded_at: Moment,
   field: Field,
   structure: Structure,
+  fingerprint: Text,
 }
 
 fn describe(id: Str, file: StoredFile) -> Description {
@@ -45,6 +46,7 @@ fn describe(id: Str, file: StoredFile) -> Description {
     uploaded_at: file.uploaded_at,
     field: file.analysis.field,
     structure: file.analysis.structure,
+    fingerprint: file.analysis.fingerprint,
   }
 }
 

@@ -45,3 +45,37 @@ pub fn random_grid(edit rng: random.Rng, max_side: Int) -> Grid {
 
   cells
 }
+
+pub fn shuffled(edit rng: random.Rng, original: Matrix) -> Matrix {
+  var rows = List.filled_by(original.rows, row => u32(row))
+  var columns = List.filled_by(original.columns, column => u32(column))
+  rng.shuffle(edit rows)
+  rng.shuffle(edit columns)
+  moved = original.entries.map(entry => {
+    Entry { ..entry, row: rows[entry.row], column: columns[entry.column] }
+  })
+
+  Matrix(original.rows, original.columns, moved) catch _ { panic("a shuffle repeats nothing") }
+}
+
+// A square matrix with a one at each of these positions.
+pub fn ones_at(size: Int, positions: [(Int, Int)]) -> Matrix {
+  entries =
+    Set.of(positions).map(((i, j)) => Entry { row: u32(i), column: u32(j), value: Value(1.0) })
+  Matrix(size, size, entries) catch _ { panic("a set repeats nothing") }
+}
+
+// A block for each size, whose rows and columns form a ring. Every row and column has two ones, so
+// comparing neighbors can't tell one ring of six from two rings of three.
+pub fn rings(sizes: [Int]) -> Matrix {
+  var positions = List<(Int, Int)>(), start = 0
+  for size in sizes {
+    for i in 0..size {
+      positions.extend([(start + i, start + i), (start + i, start + (i + 1) % size)])
+    }
+
+    start += size
+  }
+
+  ones_at(start, positions)
+}
