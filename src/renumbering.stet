@@ -1,0 +1,74 @@
+// The check that decides whether two matrices are duplicates. The search only proposes.
+import ./matrix { Entry, Matrix }
+
+// Row i of one matrix is row `rows[i]` of another, and likewise for columns. Only `verify` makes
+// one, so a Renumbering has always been checked.
+pub type Renumbering { pub readonly rows: List<u32>, pub readonly columns: List<u32> }
+
+// Each number below `size` appears exactly once.
+pub spec fn is_one_to_one(numbers: [u32], size: Int) -> Bool {
+  numbers.size == size
+    and (every number in numbers { number < size })
+    and numbers.all_distinct(number => number)
+}
+
+spec fn lands_on(entry: Entry, image: Entry, rows: [u32], columns: [u32]) -> Bool {
+  rows.get(entry.row) == image.row
+    and columns.get(entry.column) == image.column
+    and entry.value == image.value
+}
+
+// What it means for `to` to be `from` with its rows and columns renumbered.
+pub spec fn renumbers(from: Matrix, to: Matrix, rows: [u32], columns: [u32]) -> Bool {
+  from.rows == to.rows
+    and from.columns == to.columns
+    and is_one_to_one(rows, from.rows)
+    and is_one_to_one(columns, from.columns)
+    and (every entry in from.entries {
+      any image in to.entries { lands_on(entry, image, rows, columns) }
+    })
+    and (every image in to.entries {
+      any entry in from.entries { lands_on(entry, image, rows, columns) }
+    })
+}
+
+// Checks a proposed renumbering entry by entry.
+pub fn verify(
+  from: Matrix,
+  to: Matrix,
+  take rows: List<u32>,
+  take columns: List<u32>,
+) -> Renumbering? {
+  claim if result is some(checked) { renumbers(from, to, checked.rows, checked.columns) }
+
+  if from.rows != to.rows or from.columns != to.columns { return none }
+  if not has_each_once(rows, from.rows) or not has_each_once(columns, from.columns) { return none }
+
+  var moved = from.entries.map(entry => {
+    Entry { row: rows[entry.row], column: columns[entry.column], value: entry.value }
+  })
+
+  moved.sort_by_int(entry => entry.position())
+  if moved == to.entries { Renumbering { rows, columns } } else { none }
+}
+
+fn has_each_once(numbers: [u32], size: Size) -> Bool {
+  claim result == is_one_to_one(numbers, size)
+
+  if numbers.size != size { return false }
+  var is_used = List.filled(size, false)
+  for at, number in numbers {
+    invariant every n in 0..size {
+      is_used[n] == any i in 0..at { numbers[i] == n }
+    }
+
+    invariant every i in 0..at {
+      numbers[i] < size and every j in 0..i { numbers[i] != numbers[j] }
+    }
+
+    if number >= size or is_used[number] { return false }
+    is_used[number] = true
+  }
+
+  true
+}
