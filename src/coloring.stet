@@ -12,7 +12,7 @@ pub type Color = u32
 
 pub type Coloring {
   neighbors: Neighbors,
-  order: List<Node>,
+  pub readonly order: List<Node>,
 
   // By node.
   place_of: List<u32>,
@@ -23,7 +23,9 @@ pub type Coloring {
   end_of: List<u32>,
   is_pending: List<Bool>,
 
-  pending: List<Color> = [],  // the colors whose neighbors are still to be compared
+  pending: List<Color> = [],    // the colors whose neighbors are still to be compared
+  splits: List<Color> = [],     // the colors that were split off, oldest first
+  pub readonly steps: Int = 0,  // roughly how many nodes and entries have been visited
 }
 
 // The total weight of a node's entries toward the color that's being compared.
@@ -73,10 +75,45 @@ pub fn Coloring.next_round(edit self) -> u64? {
   seen
 }
 
+// The first color, from `start` on, that several nodes share. Empty rows and columns don't count,
+// since any order of them is as good as another.
+pub fn Coloring.first_tie(edit self, start: Color) -> Color? {
+  var color = start
+  while color < @order.size {
+    @steps += 1
+    if @members(color).size > 1 and not @neighbors.of(@order[color]).is_empty() { return color }
+    color = @end_of[color]
+  }
+
+  none
+}
+
+// Breaks a tie, by giving one of its nodes a color of its own.
+pub fn Coloring.single_out(edit self, node: Node) {
+  @add_pending(@split_off(@color_of[node], [node]))
+}
+
+pub fn Coloring.checkpoint(self) -> Size {
+  require @pending.is_empty()
+
+  @splits.size
+}
+
+// Restores the colors of a checkpoint, though not the order of the nodes within them.
+pub fn Coloring.go_back_to(edit self, checkpoint: Size) {
+  while @pending.pop() is some(color) { @is_pending[color] = false }
+  for part in reverse @splits.split_off(checkpoint) {
+    whole = @color_of[@order[part - 1]]
+    for place in part..@end_of[part] { @color_of[@order[place]] = whole }
+    @end_of[whole] = @end_of[part]
+  }
+}
+
 fn Coloring.tally_neighbors(edit self, color: Color) -> List<Tally> {
   var tallies = List<Tally>()
   for place in color..@end_of[color] {
     for Neighbor { node, weight } in @neighbors.of(@order[place]) {
+      @steps += 1
       if @tally_of[node] is some(at) {
         tallies[at].weight = tallies[at].weight +% weight
       } else {
@@ -115,6 +152,7 @@ fn Coloring.split_off(edit self, color: Color, nodes: [Node]) -> Color {
   part = u32(@end_of[color] - nodes.size)
   @end_of[part] = @end_of[color]
   @end_of[color] = part
+  @splits.push(part)
   for at, node in nodes {
     displaced = @order[part + at]
     @order.swap(@place_of[node], part + at)
