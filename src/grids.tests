@@ -79,3 +79,14 @@ pub fn rings(sizes: [Int]) -> Matrix {
 
   ones_at(start, positions)
 }
+
+// Writes a real matrix as a Matrix Market file.
+pub fn file_text(subject: Matrix) -> Text {
+  var text = "%%MatrixMarket matrix coordinate real general\n"
+  text += "{subject.rows} {subject.columns} {subject.entries.size}\n"
+  for entry in subject.entries {
+    text += "{entry.row + 1} {entry.column + 1} {F64.from_bits(entry.value.real_bits)}\n"
+  }
+
+  text
+}

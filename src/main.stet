@@ -12,6 +12,7 @@ import server/config
 import server/http
 import server/saved_state
 import ./file_routes
+import ./match_routes
 import ./state { database }
 
 const store_options = saved_state.Options {
@@ -20,6 +21,7 @@ const store_options = saved_state.Options {
 
 fn add_routes(edit router: http.Router<Text>) {
   file_routes.add_routes(edit router)
+  match_routes.add_routes(edit router)
   router.health("/healthz", () => true)
 }
 

@@ -1,6 +1,7 @@
 // These tests run the real server on a simulated network, disk and clock.
 import tasks
 import server/scenarios { Reply, TestClient, anonymous, as_user, kill, power_loss, start }
+import ./grids { file_text, matrix_of, rings }
 
 with scenarios
 
@@ -50,7 +51,7 @@ test "only a maintainer may call" {
     for stranger in [anonymous(), as_user("bo").with_header("authorization", "Bearer a-guess")] {
       expect stranger.post("/matrices?name=a.mtx", lower(), :text).status() == 401
       expect stranger.delete("/matrices/{id}").status() == 401
-      for path in ["", "/{id}", "/{id}/file"] {
+      for path in ["", "/{id}", "/{id}/file", "/{id}/matches"] {
         expect stranger.get("/matrices{path}").status() == 401
       }
     }
@@ -111,5 +112,24 @@ test "a stored file's structure is described" {
     expect shown.json_at("structure.symmetry.structural") == "false"
     expect shown.json_at("structure.bandwidth") == `{"lower":1,"upper":0}`
     expect shown.json_at("structure.blocks.largest") == `{"rows":2,"columns":2,"nonzeros":3}`
+  })
+}
+
+fn add_grid(cells: Str) -> Text { add(file_text(matrix_of(cells))) }
+
+fn matches_of(id: Str) -> Reply { ann().get("/matrices/{id}/matches") }
+
+test "files with one fingerprint are each other's possible matches" {
+  with_server(() => {
+    (a, b) = (add(file_text(rings([6]))), add(file_text(rings([3, 3]))))
+    unrelated = add_grid("1 2")
+    for (id, other) in [(a, b), (b, a)] {
+      found = matches_of(id)
+      expect found.int_at("possible_matches.size") == 1
+      expect found.text_at("possible_matches.0.id") == other
+    }
+
+    expect matches_of(unrelated).int_at("possible_matches.size") == 0
+    expect matches_of("unknown").status() == 404
   })
 }

@@ -17,7 +17,18 @@ pub data StoredFile {
   analysis: Analysis,
 }
 
-pub type State { pub files: store.Table<FileId, StoredFile> = store.Table() }
+pub data FileIndexes { fingerprint: store.Index<Text> }
+
+FileIndexes is store.Indexes<FileId, StoredFile> {
+  fn add_keys(edit self, _id: FileId, file: StoredFile) {
+    @fingerprint.add(file.analysis.fingerprint)
+  }
+}
+
+pub type State {
+  pub files: store.Table<FileId, StoredFile, store.InMemory, FileIndexes> = store.Table(),
+}
+
 pub State is store.Tables
 
 pub const database = saved_state.Database<State>.new()
