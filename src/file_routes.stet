@@ -7,7 +7,8 @@ import server/attachments
 import server/http { Created, Reply, Request, Response, SignedIn }
 import server/verbs { Verbs }
 import ./analysis { Analysis, analyze }
-import ./matrix { max_dimension, max_entries }
+import ./matches
+import ./matrix { Matrix, max_dimension, max_entries }
 import ./matrix_market { Field, Invalid }
 import ./state { database, FileId, FileName, StoredFile }
 import ./structure { Structure }
@@ -71,11 +72,11 @@ fn refusal(invalid: Invalid) -> error.Error {
   error.bad_request(reason, code: "invalid_matrix")
 }
 
-data Examined { id: FileId, analysis: Analysis }
+data Examined { id: FileId, analysis: Analysis, matrix: Matrix }
 
 fn examine(bytes: [u8]) -> Examined {
   file = matrix_market.parse(bytes) catch invalid { fail refusal(invalid) }
-  Examined { id: codec.hex(sha256.sha256(bytes)), analysis: analyze(file) }
+  Examined { id: codec.hex(sha256.sha256(bytes)), analysis: analyze(file), matrix: file.matrix }
 }
 
 data Naming is http.Query { name: FileName }
@@ -103,6 +104,8 @@ fn upload(caller: SignedIn<Text>, request: Request, naming: Naming, body: http.B
       }
 
       state.files.insert(id, file)
+      state.matrices.put(id, examined.matrix)
+      matches.schedule(edit state, edit tx, id)
       Created(describe(id, file)).respond()
     },
   )
@@ -135,6 +138,8 @@ fn download(_: SignedIn<Text>, edit out: http.Stream, request: Request, id: Str)
 fn delete(caller: SignedIn<Text>, request: Request, id: Str) -> Response {
   database.write(request, caller, (state, _) => {
     if not state.files.has(id) { fail error.not_found() }
+    matches.forget(edit state, id)
+    state.matrices.remove(id)
     state.files.remove(id)
     http.empty(204)
   })

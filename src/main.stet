@@ -2,6 +2,8 @@
 //
 // What must never happen, and what stops it:
 // - A stored file changes. Its id is its SHA-256, and `State.rules` refuses any edit to its row.
+// - Two different matrices are called duplicates. `State.rules` asks for a Renumbering, and only
+//   `renumbering.verify`, which is proved, can make one.
 
 import cores
 import settings
@@ -11,8 +13,10 @@ import server/auth
 import server/config
 import server/http
 import server/saved_state
+import server/saved_state_disk
 import ./file_routes
 import ./match_routes
+import ./matches
 import ./state { database }
 
 const store_options = saved_state.Options {
@@ -22,6 +26,7 @@ const store_options = saved_state.Options {
 fn add_routes(edit router: http.Router<Text>) {
   file_routes.add_routes(edit router)
   match_routes.add_routes(edit router)
+  router.background(() => matches.run_comparisons())
   router.health("/healthz", () => true)
 }
 
@@ -34,7 +39,7 @@ fn main() {
 
   // Check the settings first, since opening the data may upgrade it, and that can't be undone.
   http_config.validate(host)
-  with saved_state.Store = database.open(store_options) {
+  with saved_state.Store = saved_state_disk.open(database, store_options) {
     cores.each(config.core_count(port), _ => {
       http.serve(
         host,

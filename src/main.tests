@@ -1,6 +1,6 @@
 // These tests run the real server on a simulated network, disk and clock.
 import tasks
-import server/scenarios { Reply, TestClient, anonymous, as_user, kill, power_loss, start }
+import server/scenarios { Reply, TestClient, anonymous, as_user, kill, power_loss, start, wait }
 import ./grids { file_text, matrix_of, rings }
 
 with scenarios
@@ -51,7 +51,7 @@ test "only a maintainer may call" {
     for stranger in [anonymous(), as_user("bo").with_header("authorization", "Bearer a-guess")] {
       expect stranger.post("/matrices?name=a.mtx", lower(), :text).status() == 401
       expect stranger.delete("/matrices/{id}").status() == 401
-      for path in ["", "/{id}", "/{id}/file", "/{id}/matches"] {
+      for path in ["", "/{id}", "/{id}/file", "/{id}/matches", "/{id}/renumberings/{id}"] {
         expect stranger.get("/matrices{path}").status() == 401
       }
     }
@@ -119,17 +119,80 @@ fn add_grid(cells: Str) -> Text { add(file_text(matrix_of(cells))) }
 
 fn matches_of(id: Str) -> Reply { ann().get("/matrices/{id}/matches") }
 
-test "files with one fingerprint are each other's possible matches" {
+test "files that only share a fingerprint remain possible matches" {
   with_server(() => {
     (a, b) = (add(file_text(rings([6]))), add(file_text(rings([3, 3]))))
     unrelated = add_grid("1 2")
+    wait(1m)
     for (id, other) in [(a, b), (b, a)] {
       found = matches_of(id)
       expect found.int_at("possible_matches.size") == 1
       expect found.text_at("possible_matches.0.id") == other
+      expect found.text_at("possible_matches.0.search") == "none_found"
+      expect found.int_at("duplicates.size") == 0
+      expect ann().get("/matrices/{id}/renumberings/{other}").status() == 404
     }
 
     expect matches_of(unrelated).int_at("possible_matches.size") == 0
     expect matches_of("unknown").status() == 404
+  })
+}
+
+const original = "1 2 0; 0 0 3"
+const reordered = "3 0 0; 0 1 2"
+
+test "a reordered copy is a duplicate, with its renumbering in each direction" {
+  with_server(() => {
+    (a, b) = (add_grid(original), add_grid(reordered))
+    wait(1m)
+    kill()
+    start([])
+    expect matches_of(a).text_at("duplicates.0.id") == b
+    expect matches_of(b).text_at("duplicates.0.id") == a
+    expect matches_of(a).int_at("possible_matches.size") == 0
+    expect ann().get("/matrices/{a}/renumberings/{b}").body == `{"rows":[2,1],"columns":[2,3,1]}`
+    expect ann().get("/matrices/{b}/renumberings/{a}").body == `{"rows":[2,1],"columns":[3,1,2]}`
+  })
+}
+
+test "copies that arrive at the same time all find each other" {
+  with_server(() => {
+    copies = [original, reordered, "0 0 3; 1 2 0"]
+    ids = simulate(only: [], () => tasks.map_index(3, at => add_grid(copies[at])))
+    wait(1m)
+    for id in ids { expect matches_of(id).int_at("duplicates.size") == 2 }
+  })
+}
+
+test "whatever fails, a stored copy ends up as a duplicate" {
+  with_server(() => {
+    a = add_grid(original)
+    simulate(() => {
+      _ = upload(file_text(matrix_of(reordered)))
+      wait(1s)
+    })
+
+    b = add_grid(reordered)
+    wait(15m)
+    expect matches_of(a).text_at("duplicates.0.id") == b
+  })
+}
+
+test "a file that's deleted during a comparison leaves nothing behind, and can come back" {
+  with_server(() => {
+    a = add_grid(original)
+    b = simulate(only: [], () => {
+      added = add_grid(reordered)
+      expect ann().delete("/matrices/{a}").status() == 204
+      added
+    })
+
+    wait(1m)
+    expect matches_of(b).body == `{"duplicates":[],"possible_matches":[]}`
+    expect ann().get("/matrices/{b}/renumberings/{a}").status() == 404
+
+    _ = add_grid(original)
+    wait(1m)
+    expect matches_of(b).text_at("duplicates.0.id") == a
   })
 }

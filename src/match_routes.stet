@@ -4,19 +4,46 @@ import json { Json }
 import server/http { Request, SignedIn }
 import server/verbs { Verbs }
 import ./matches
-import ./state { database, FileId }
+import ./renumbering
+import ./state { database, FileId, Verdict, pair_of }
 
-pub fn add_routes(edit router: http.Router<Text>) { router.read("GET /matrices/:id/matches", list) }
+pub fn add_routes(edit router: http.Router<Text>) {
+  router.read("GET /matrices/:id/matches", list)
+  router.read("GET /matrices/:id/renumberings/:other", show_renumbering)
+}
 
-data Match { id: FileId, name: Text }
-data Matches is Json { possible_matches: List<Match> }
+data Match { id: FileId, name: Text, search: Verdict }
+data Matches is Json { duplicates: List<Match>, possible_matches: List<Match> }
 
 fn list(_: SignedIn<Text>, request: Request, id: Str) -> Matches {
   database.read(request, state => {
     if not state.files.has(id) { fail error.not_found() }
-    all = state.files.get_all(matches.of(state, id))
-      .map(((other, file)) => { Match { id: other, name: file.name } })
+    all = state.files.get_all(matches.of(state, id)).map(((other, file)) => {
+      search = state.verdicts.get(pair_of(id, other)) else panic("every match has a verdict")
+      Match { id: other, name: file.name, search }
+    })
 
-    Matches { possible_matches: all }
+    Matches {
+      duplicates: all.filter(other => other.search is :verified),
+      possible_matches: all.filter(other => other.search is not :verified),
+    }
   })
+}
+
+// For each row and column of one file, its number in the other, counting from 1 as the files do.
+data Evidence is Json { rows: List<u32>, columns: List<u32> }
+
+fn show_renumbering(_: SignedIn<Text>, request: Request, id: Str, other: Str) -> Evidence {
+  pair = pair_of(id, other)
+  stored = database.read(request, state => error.found(state.renumberings.get(pair)))
+  is_reversed = id != pair.0
+  Evidence {
+    rows: as_shown(stored.rows, is_reversed),
+    columns: as_shown(stored.columns, is_reversed),
+  }
+}
+
+fn as_shown(numbers: [u32], is_reversed: Bool) -> List<u32> {
+  forward = if is_reversed { renumbering.inverse(numbers) } else { copy numbers }
+  forward.map(number => number + 1)
 }

@@ -1,4 +1,5 @@
 // A sparse matrix, in one form whichever way its file was written.
+import server/store
 
 pub const max_dimension = 2_000_000
 pub const max_entries = 2_000_000
@@ -8,6 +9,7 @@ pub type Dimension = Int where 0 <= it <= max_dimension
 // A complex number, held as the bits of its parts so that `==` is exact. There's only one zero and
 // one NaN, so a NaN equals a NaN.
 pub type Value { pub readonly real_bits: u64, pub readonly imaginary_bits: u64 }
+pub Value is store.Row
 
 const nan_bits: u64 = 0x7ff8_0000_0000_0000
 
@@ -39,6 +41,8 @@ pub type Matrix {
   pub readonly entries: List<Entry>,
 }
   claim every entry in @entries { entry.row < @rows and entry.column < @columns }
+
+pub Matrix is store.Row
 
 pub data RepeatedEntry { row: u32, column: u32 }
 

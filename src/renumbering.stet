@@ -1,9 +1,11 @@
 // The check that decides whether two matrices are duplicates. The search only proposes.
+import server/store
 import ./matrix { Entry, Matrix }
 
 // Row i of one matrix is row `rows[i]` of another, and likewise for columns. Only `verify` makes
 // one, so a Renumbering has always been checked.
 pub type Renumbering { pub readonly rows: List<u32>, pub readonly columns: List<u32> }
+pub Renumbering is store.Row
 
 // Each number below `size` appears exactly once.
 pub spec fn is_one_to_one(numbers: [u32], size: Int) -> Bool {
@@ -71,4 +73,17 @@ fn has_each_once(numbers: [u32], size: Size) -> Bool {
   }
 
   true
+}
+
+// Turns a renumbering's rows or columns around, so that they lead from the second matrix to the
+// first.
+pub fn inverse(numbers: [u32]) -> List<u32> {
+  claim result.size == numbers.size
+  claim if is_one_to_one(numbers, numbers.size) {
+    every at, number in numbers { result[number] == at }
+  }
+
+  var origins = List.filled(numbers.size, u32(0))
+  for at, number in numbers { origins[number] = u32(at) }
+  origins
 }

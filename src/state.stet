@@ -3,6 +3,8 @@ import server/attachments
 import server/saved_state { Tx }
 import server/store
 import ./analysis { Analysis }
+import ./matrix { Matrix }
+import ./renumbering { Renumbering }
 
 // The SHA-256 of a file's bytes, in hex.
 pub type FileId = Text
@@ -25,8 +27,27 @@ FileIndexes is store.Indexes<FileId, StoredFile> {
   }
 }
 
+// Two files' ids, with the lesser first.
+pub type Pair = (FileId, FileId)
+
+pub fn pair_of(a: Str, b: Str) -> Pair {
+  if a < b { (a, b) } else { (b, a) }
+}
+
+// How the search for a renumbering ended. Only `verified` makes two files duplicates.
+pub type Verdict = pending | verified | none_found | gave_up
+
 pub type State {
   pub files: store.Table<FileId, StoredFile, store.InMemory, FileIndexes> = store.Table(),
+
+  // What each file holds, for comparing it with files that come later.
+  pub matrices: store.Table<FileId, Matrix, store.OnDisk> = store.Table(),
+
+  // A row for every two files that share a fingerprint.
+  pub verdicts: store.Table<Pair, Verdict> = store.Table(),
+
+  // Each leads from the pair's first matrix to its second.
+  pub renumberings: store.Table<Pair, Renumbering, store.OnDisk> = store.Table(),
 }
 
 pub State is store.Tables
@@ -35,9 +56,11 @@ pub const database = saved_state.Database<State>.new()
 
 pub State is saved_state.Stored {
   keeps_files = true
+  keeps_jobs = true
 
   fn rules(before: State, after: State, edit tx: Tx) {
-    State { files } = after  // A new table won't compile until it's listed here.
+    // A new table won't compile until it's listed here.
+    State { files, matrices: _, verdicts, renumberings } = after
 
     are_intact = files.all_changes(before.files, (id, old_file, new_file) => {
       file = new_file else return true
@@ -45,5 +68,11 @@ pub State is saved_state.Stored {
     })
 
     tx.guard_rule("a file is stored under its hash, and never edited", are_intact)
+
+    have_evidence = verdicts.all_changes(before.verdicts, (pair, _, verdict) => {
+      verdict != :verified or renumberings.has(pair)
+    })
+
+    tx.guard_rule("files become duplicates only with a checked renumbering", have_evidence)
   }
 }

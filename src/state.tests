@@ -32,3 +32,14 @@ test "a file is stored under its hash, and never edited" {
     state.files.put(id_of("a"), StoredFile { ..file_of("a"), name: "other.mtx" })
   })
 }
+
+test "files become duplicates only with a checked renumbering" {
+  pair = pair_of(id_of("a"), id_of("b"))
+  checked = renumbering.verify(matrix_of("1"), matrix_of("1"), [0], [0]) else panic("they're equal")
+  expect is_allowed(state => state.verdicts.put(pair, :gave_up))
+  expect not is_allowed(state => state.verdicts.put(pair, :verified))
+  expect is_allowed(state => {
+    state.verdicts.put(pair, :verified)
+    state.renumberings.put(pair, checked)
+  })
+}
