@@ -10,6 +10,7 @@ import ./analysis { Analysis, analyze }
 import ./matches
 import ./matrix { Matrix, max_dimension, max_entries }
 import ./matrix_market { Field, Invalid }
+import ./properties { Property }
 import ./state { database, FileId, FileName, StoredFile }
 import ./structure { Structure }
 
@@ -35,6 +36,7 @@ data Description is Json {
   uploaded_at: Moment,
   field: Field,
   structure: Structure,
+  properties: List<Property>,
   fingerprint: Text,
 }
 
@@ -47,6 +49,7 @@ fn describe(id: Str, file: StoredFile) -> Description {
     uploaded_at: file.uploaded_at,
     field: file.analysis.field,
     structure: file.analysis.structure,
+    properties: properties.of(file.analysis),
     fingerprint: file.analysis.fingerprint,
   }
 }
@@ -112,15 +115,18 @@ fn upload(caller: SignedIn<Text>, request: Request, naming: Naming, body: http.B
 }
 
 type PageSize = Int where 1 <= it <= 200
-data Listing is http.Query { from: Text = "", limit: PageSize = 50 }
+data Listing is http.Query { property: List<Property> = [], from: Text = "", limit: PageSize = 50 }
 
 data Page { matrices: List<Description>, next: Text? }
 Page is Json { writes_null = true }
 
 fn list(_: SignedIn<Text>, request: Request, listing: Listing) -> Page {
   database.read(request, state => {
-    page =
-      state.files.all().page(listing.from, listing.limit, (id, file) => some(describe(id, file)))
+    page = state.files.all().page(listing.from, listing.limit, (id, file) => {
+      has_all = listing.property.all(property => property.holds_for(file.analysis))
+      if has_all { some(describe(id, file)) } else { none }
+    })
+
     Page { matrices: page.items, next: page.next }
   })
 }

@@ -196,3 +196,13 @@ test "a file that's deleted during a comparison leaves nothing behind, and can c
     expect matches_of(b).text_at("duplicates.0.id") == a
   })
 }
+
+test "a list can be narrowed to the files that have some properties" {
+  with_server(() => {
+    ids = ["1 0; 0 2", "1 2; 2 1", "1 2"].map(cells => add_grid(cells))
+    expect ann().get("/matrices?property=symmetric").int_at("matrices.size") == 2
+    both = ann().get("/matrices?property=symmetric&property=single_block")
+    expect both.int_at("matrices.size") == 1 and both.text_at("matrices.0.id") == ids[1]
+    expect ann().get("/matrices?property=pretty").status() == 400
+  })
+}
