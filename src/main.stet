@@ -4,6 +4,8 @@
 // - A stored file changes. Its id is its SHA-256, and `State.rules` refuses any edit to its row.
 // - Two different matrices are called duplicates. `State.rules` asks for a Renumbering, and only
 //   `renumbering.verify`, which is proved, can make one.
+// - A set goes over its budget, or hides a property that it lacks. `selection.select` is proved not
+//   to.
 
 import cores
 import settings
@@ -17,6 +19,7 @@ import server/saved_state_disk
 import ./file_routes
 import ./match_routes
 import ./matches
+import ./selection_routes
 import ./state { database }
 
 const store_options = saved_state.Options {
@@ -26,6 +29,7 @@ const store_options = saved_state.Options {
 fn add_routes(edit router: http.Router<Text>) {
   file_routes.add_routes(edit router)
   match_routes.add_routes(edit router)
+  selection_routes.add_routes(edit router)
   router.background(() => matches.run_comparisons())
   router.health("/healthz", () => true)
 }

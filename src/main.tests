@@ -1,4 +1,5 @@
 // These tests run the real server on a simulated network, disk and clock.
+import json
 import tasks
 import server/scenarios { Reply, TestClient, anonymous, as_user, kill, power_loss, start, wait }
 import ./grids { file_text, matrix_of, rings }
@@ -50,6 +51,7 @@ test "only a maintainer may call" {
     id = add(lower())
     for stranger in [anonymous(), as_user("bo").with_header("authorization", "Bearer a-guess")] {
       expect stranger.post("/matrices?name=a.mtx", lower(), :text).status() == 401
+      expect stranger.post("/selections", `{"budget_bytes":1}`).status() == 401
       expect stranger.delete("/matrices/{id}").status() == 401
       for path in ["", "/{id}", "/{id}/file", "/{id}/matches", "/{id}/renumberings/{id}"] {
         expect stranger.get("/matrices{path}").status() == 401
@@ -204,5 +206,35 @@ test "a list can be narrowed to the files that have some properties" {
     both = ann().get("/matrices?property=symmetric&property=single_block")
     expect both.int_at("matrices.size") == 1 and both.text_at("matrices.0.id") == ids[1]
     expect ann().get("/matrices?property=pretty").status() == 400
+  })
+}
+
+fn select(wanted: List<Text>, budget: Int) -> Reply {
+  ann().post(
+    "/selections",
+    json.object().put("properties", wanted).put("budget_bytes", budget).finish(),
+  )
+}
+
+test "a selection's budget counts the bytes that are really downloaded" {
+  with_server(() => {
+    ids = [add_grid("1 2"), add(lower() + "% né à Paris\n")]
+    needed = ids.sum(id => ann().get("/matrices/{id}/file").bytes().size)
+    wanted: List<Text> = ["wide", "lower_triangular", "complex"]
+
+    enough = select(wanted, needed)
+    expect enough.int_at("total_bytes") == needed and enough.json_at("uncovered") == `["complex"]`
+
+    short = select(wanted, needed - 1)
+    expect short.int_at("files.size") == 1 and short.text_at("files.0.id") == ids[0]
+    expect short.json_at("uncovered") == `["lower_triangular","complex"]`
+  })
+}
+
+test "a selection that can't be understood is refused" {
+  with_server(() => {
+    expect select(["pretty"], 100).status() == 400 and select([], -1).status() == 400
+    expect ann().post("/selections", `{"property":["tall"],"budget_bytes":1}`).status() == 400
+    expect ann().post("/selections", `{"properties":["tall"]}`).status() == 400
   })
 }
