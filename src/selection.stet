@@ -3,9 +3,11 @@ import json { Json }
 import ./candidate { Candidate }
 import ./cover
 import ./properties { Property }
+import ./variety
 
 pub data Selection is Json { files: List<Candidate>, total_bytes: Int, uncovered: List<Property> }
 
+// Covers the wanted properties first, and then adds variety.
 pub fn select(library: [Candidate], wanted: [Property], budget: Size) -> Selection {
   claim result.total_bytes == result.files.sum(file => file.bytes) and result.total_bytes <= budget
   claim every property: Property {
@@ -13,11 +15,19 @@ pub fn select(library: [Candidate], wanted: [Property], budget: Size) -> Selecti
       == (wanted.has(property) and every file in result.files { not file.properties.has(property) })
   }
 
-  files = cover.choose(library, wanted, budget)
+  covering = cover.choose(library, wanted, budget)
+  relevant = library.filter(file => is_relevant(file, wanted))
+  left = budget - covering.sum(file => file.bytes)
+  files = covering + variety.extras(relevant, covering, left)
+
   var uncovered = List<Property>()
   for property in wanted {
     if not files.any(file => file.properties.has(property)) { uncovered.push_unique(property) }
   }
 
   Selection { total_bytes: files.sum(file => file.bytes), files, uncovered }
+}
+
+fn is_relevant(file: Candidate, wanted: [Property]) -> Bool {
+  wanted.is_empty() or file.properties.any(property => wanted.has(property))
 }

@@ -52,3 +52,28 @@ test "with every property wanted, nothing that would still fit could cover more"
     expect not file.properties.any(property => chosen.uncovered.has(property))
   }
 }
+
+test "spare bytes go to the most different file that has a wanted property" {
+  library = [
+    sample("first", 10, [:tall, :real, :small]),
+    sample("similar", 11, [:tall, :real, :small]),
+    sample("different", 20, [:tall, :complex, :large]),
+    sample("unwanted", 1, [:wide, :pattern, :medium]),
+  ]
+
+  expect select(library, [:tall], 29).ids() == "first similar"
+  expect select(library, [:tall], 30).ids() == "first different"
+  expect select(library, [:tall], 999).ids() == "first different similar"
+  expect select(library, [], 999).ids() == "unwanted first different similar"
+}
+
+test "a file's match joins it only to cover another wanted property" {
+  library = [
+    sample("tidy", 10, [:square, :banded]),
+    Candidate { ..sample("shuffled", 11, [:square, :unsymmetric]), fingerprint: "tidy" },
+  ]
+
+  expect select(library, [], 999).ids() == "tidy"
+  expect select(library, [:square], 999).ids() == "tidy"
+  expect select(library, [:banded, :unsymmetric], 999).ids() == "tidy shuffled"
+}

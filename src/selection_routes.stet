@@ -18,7 +18,7 @@ data Wanted is Json { properties: List<Property> = [], budget_bytes: Size }
 fn select(_: SignedIn<Text>, request: Request, wanted: Wanted) -> Selection {
   database.read(request, state => {
     library = state.files.all().map(row => candidate_for(row.key(), row.value()))
-    selection.select(library, wanted.properties, wanted.budget_bytes)
+    selection.select(library, Set.of(wanted.properties).keys(), wanted.budget_bytes)
   })
 }
 
