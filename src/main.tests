@@ -1,6 +1,8 @@
 // These tests run the real server on a simulated network, disk and clock.
 import json
 import tasks
+import server/access_test { Customer }
+import server/request_search
 import server/scenarios { Reply, TestClient, anonymous, as_user, kill, power_loss, start, wait }
 import ./grids { file_text, matrix_of, rings }
 
@@ -237,4 +239,15 @@ test "a selection that can't be understood is refused" {
     expect ann().post("/selections", `{"property":["tall"],"budget_bytes":1}`).status() == 400
     expect ann().post("/selections", `{"properties":["tall"]}`).status() == 400
   })
+}
+
+fn set_up_library(_name: Str) -> Customer {
+  (a, b) = (add_grid(original), add_grid(reordered))
+  wait(1s)
+  expect ann().get("/matrices/{a}/renumberings/{b}").status() == 200
+  Customer { people: [ann()] }
+}
+
+test "no sequence of requests breaks a rule, panics or gets a 500" (seed: request_search.Seed) {
+  request_search.run(with_server, seed, set_up_library)
 }
