@@ -7,6 +7,8 @@
   "remain possible matches", so they do, and the reply says how the search ended.
 - **Must each selected file have every requested property?** Taken as no: a property is covered
   when at least one file of the set has it.
+- **Which files count as matrices?** Uncompressed Matrix Market coordinate files. One that gives a
+  position twice is refused, since readers disagree on whether to add the values.
 - **Who may call?** A bug report's matrix may be private, so even reading takes a maintainer's
   token. All maintainers share one library.
 
@@ -18,3 +20,16 @@
 4. A renumbered copy is never missed: it's at least a possible match.
 5. A selected set never exceeds my budget.
 6. A selected set names every property that I asked for and didn't get, and no other.
+
+## Other rules
+- Values are read as 64-bit floats, and compared with no tolerance. A NaN equals a NaN.
+- An `integer` file with a value beyond ±2^53 is refused, since rounding could fake a duplicate.
+- An explicit zero stays in the file, but isn't an entry of the matrix.
+- A `pattern` file's entries are ones, so it can be a duplicate of a file that spells them out.
+- A symmetric, skew-symmetric or Hermitian file may list an entry on either side of the diagonal.
+  Its diagonal has to agree with its symmetry.
+- Bytes that are uploaded again keep their first name and uploader. Names needn't be unique.
+- Any maintainer may delete any file, and its matches go with it.
+- Files that share a fingerprint are selected together only to cover requested properties, and
+  never for variety.
+- How unlike two files are is the number of properties that only one has. Ties go to the smaller.
