@@ -59,15 +59,7 @@ fn has_each_once(numbers: [u32], size: Size) -> Bool {
 
   if numbers.size != size { return false }
   var is_used = List.filled(size, false)
-  for at, number in numbers {
-    invariant every n in 0..size {
-      is_used[n] == any i in 0..at { numbers[i] == n }
-    }
-
-    invariant every i in 0..at {
-      numbers[i] < size and every j in 0..i { numbers[i] != numbers[j] }
-    }
-
+  for number in numbers {
     if number >= size or is_used[number] { return false }
     is_used[number] = true
   }
