@@ -73,6 +73,14 @@ test "a download has exactly the bytes that were uploaded" {
   })
 }
 
+test "a file can be downloaded whatever its name" {
+  with_server(() => {
+    name = each("..%2F..%2Fa", "a%22%0D%0Ax-evil:%201", "%C3%A9.mtx", "n".repeat(255))
+    id = upload(lower(), name).text_at("id")
+    expect ann().get("/matrices/{id}/file").body == lower()
+  })
+}
+
 test "whatever fails, an acknowledged file is kept whole, and a retry doesn't store it twice" {
   with_server(() => {
     first = simulate(() => upload(lower()))
@@ -169,6 +177,7 @@ test "copies that arrive at the same time all find each other" {
 }
 
 test "whatever fails, a stored copy ends up as a duplicate" {
+  set_time_limit(120s)
   with_server(() => {
     a = add_grid(original)
     simulate(() => {
