@@ -167,6 +167,18 @@ test "a reordered copy is a duplicate, with its renumbering in each direction" {
   })
 }
 
+test "a copy is only a possible match until its comparison has been saved" {
+  with_server(() => {
+    a = add_grid(original)
+    (_, found) = simulate(only: [], () => (add_grid(reordered), matches_of(a)))
+    if found.contains("pending") {
+      expect found.json_at("duplicates") == "[]" and found.int_at("possible_matches.size") == 1
+    } else {
+      expect found.text_at("duplicates.0.search") == "verified"
+    }
+  })
+}
+
 test "copies that arrive at the same time all find each other" {
   with_server(() => {
     copies = [original, reordered, "0 0 3; 1 2 0"]

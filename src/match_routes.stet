@@ -5,7 +5,7 @@ import server/http { Request, SignedIn }
 import server/verbs { Verbs }
 import ./matches
 import ./renumbering
-import ./state { database, FileId, Verdict, pair_of }
+import ./state { database, FileId, State, Verdict, pair_of }
 
 pub fn add_routes(edit router: http.Router<Text>) {
   router.read("GET /matrices/:id/matches", list)
@@ -16,18 +16,39 @@ data Match { id: FileId, name: Text, search: Verdict }
 data Matches is Json { duplicates: List<Match>, possible_matches: List<Match> }
 
 fn list(_: SignedIn<Text>, request: Request, id: Str) -> Matches {
-  database.read(request, state => {
-    if not state.files.has(id) { fail error.not_found() }
-    all = state.files.get_all(matches.of(state, id)).map(((other, file)) => {
-      search = state.verdicts.get(pair_of(id, other)) else panic("every match has a verdict")
-      Match { id: other, name: file.name, search }
-    })
+  database.read(request, state => error.found(matches_in(state, id)))
+}
 
-    Matches {
-      duplicates: all.filter(other => other.search is :verified),
-      possible_matches: all.filter(other => other.search is not :verified),
+fn matches_in(state: State, id: Str) -> Matches? {
+  claim (result is not none) == state.files.has(id)
+  claim if result is some(found) {
+    every shown in found.duplicates { state.verdicts.row(pair_of(id, shown.id)) == :verified }
+  }
+
+  // Every file with this fingerprint is listed, and is a duplicate if it has been verified.
+  claim if result is some(found) {
+    every other: Text {
+      if state.are_alike(id, other) {
+        if state.verdicts.row(pair_of(id, other)) == :verified {
+          any shown in found.duplicates { shown.id == other }
+        } else {
+          any shown in found.possible_matches { shown.id == other }
+        }
+      }
     }
+  }
+
+  if not state.files.has(id) { return none }
+  all = matches.of(state, id).map(other => {
+    file = state.files.get(other) else panic("the index has only stored files")
+    search = state.verdicts.get(pair_of(id, other)) else panic("every match has a verdict")
+    Match { id: other, name: file.name, search }
   })
+
+  Matches {
+    duplicates: all.filter(other => other.search is :verified),
+    possible_matches: all.filter(other => other.search is not :verified),
+  }
 }
 
 // For each row and column of one file, its number in the other, counting from 1 as the files do.

@@ -15,6 +15,8 @@ const max_files_per_fingerprint = 200
 
 // The other files that have this one's fingerprint.
 pub fn of(state: State, id: Str) -> List<FileId> {
+  claim every other: Text { result.has(other) == state.are_alike(id, other) }
+
   file = state.files.get(id) else panic("the caller has found the file")
   alike = state.files.all_with_key(it => it.fingerprint, file.analysis.fingerprint).keys()
   alike.filter(other => other != id)

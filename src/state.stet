@@ -52,6 +52,14 @@ pub type State {
 
 pub State is store.Tables
 
+// Whether these are two stored files with the same fingerprint.
+pub spec fn State.are_alike(self, a: Str, b: Str) -> Bool {
+  a != b
+    and @files.row(a) is some(first)
+    and @files.row(b) is some(second)
+    and first.analysis.fingerprint == second.analysis.fingerprint
+}
+
 pub const database = saved_state.Database<State>.new()
 
 pub State is saved_state.Stored {
