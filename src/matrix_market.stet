@@ -36,7 +36,10 @@ data SizeLine { rows: Dimension, columns: Dimension, count: Int }
 // A larger integer could be rounded, and two different matrices would then compare as equal.
 const max_exact_integer = 1 << 53
 
-pub fn parse(bytes: [u8]) -> MatrixFile {
+// `entry_limit` counts mirrored entries too. Only tests lower it.
+pub fn parse(bytes: [u8], entry_limit: Size = max_entries) -> MatrixFile {
+  claim if succeeds { result.matrix.entries.size <= entry_limit }
+
   (first_line, rest) = bytes.cut('\n')
   banner = parse_banner(first_line) else fail Invalid.bad_banner
   body = rest else fail Invalid.bad_size_line
@@ -52,7 +55,7 @@ pub fn parse(bytes: [u8]) -> MatrixFile {
       entry = parse_entry(text, line_number, banner.field, size)
       entries.push(entry)
       if mirror_image(entry, line_number, banner.storage) is some(image) { entries.push(image) }
-      if entries.size > max_entries { fail Invalid.too_large }
+      if entries.size > entry_limit { fail Invalid.too_large }
     } else {
       size_line = parse_size_line(text, banner.storage)
     }

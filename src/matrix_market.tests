@@ -1,8 +1,8 @@
 import ./grids { matrix_of, sparse }
 
 // Parses a file of this kind, whose other lines are separated by semicolons.
-fn read_file(kind: Str, lines: Str) -> Matrix {
-  parse("%%MatrixMarket matrix coordinate {kind}\n{lines.replace(";", "\n")}").matrix
+fn read_file(kind: Str, lines: Str, entry_limit: Size = max_entries) -> Matrix {
+  parse("%%MatrixMarket matrix coordinate {kind}\n{lines.replace(";", "\n")}", entry_limit).matrix
 }
 
 test "order, spelling, comments and explicit zeros don't change the matrix" {
@@ -30,10 +30,23 @@ test "half a matrix is mirrored" {
     == sparse([[Value(5.0), Value(3.0, -4.0)], [Value(3.0, 4.0), Value(0.0)]])
 }
 
+test "the limit on entries counts mirrored ones" {
+  kind = each("real symmetric", "real skew-symmetric", "real hermitian")
+  expect read_file(kind, "3 3 2;2 1 1;3 1 1", 4).entries.size == 4
+  expect read_file(kind, "3 3 2;2 1 1;3 1 1", 3) fails Invalid.too_large
+}
+
+test "an entry that has no mirror image counts once" {
+  kind = each("real general", "real symmetric")
+  expect read_file(kind, "2 2 2;1 1 1;2 2 1", 2).entries.size == 2
+  expect read_file(kind, "2 2 2;1 1 1;2 2 1", 1) fails Invalid.too_large
+}
+
 test "a bad banner or size line is refused" {
   expect parse("") fails Invalid.bad_banner
   expect parse("%%MatrixMarket matrix array real general\n1 1\n1") fails Invalid.bad_banner
   expect read_file("real general extra", "0 0 0") fails Invalid.bad_banner
+  expect parse("%%MatrixMarket matrix coordinate real general") fails Invalid.bad_size_line
   for line in ["", "1 1", "1 1 0 0", "-1 1 0", "1 1 -1", "1 x 0"] {
     expect read_file("real general", line) fails Invalid.bad_size_line
   }

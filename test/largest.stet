@@ -43,6 +43,28 @@ fn upload(api: web.Client, text: Str) -> Text {
   api.request("/matrices?name=large.mtx", request).parse_json<Stored>().id
 }
 
+// A symmetric file that lists half of the most entries allowed, and some more on the diagonal.
+fn mirrored_file(on_diagonal: Int) -> Text {
+  var text = "%%MatrixMarket matrix coordinate pattern symmetric\n"
+  text += "{size} {size} {size / 2 + on_diagonal}\n"
+  for at in 1..=size / 2 { text += "{size + 1 - at} {at}\n" }
+  for at in 1..=on_diagonal { text += "{at} {at}\n" }
+  text
+}
+
+fn check_limit_on_mirrored_entries(api: web.Client) {
+  _ = upload(api, mirrored_file(0))
+  request = web.Request {
+    method: "POST",
+    body: :bytes("text/plain", mirrored_file(1)),
+    timeout: 2m,
+  }
+
+  if api.send("/matrices?name=over.mtx", request).status() != 413 {
+    panic("a file with one entry too many wasn't refused")
+  }
+}
+
 fn wait_for_duplicate(api: web.Client, id: Str) {
   for _ in 0..1_200 {
     if not api.get_json<Matches>("/matrices/{id}/matches").duplicates.is_empty() { return }
@@ -80,5 +102,6 @@ fn main() {
     panic("the selection should have just one of the two files")
   }
 
+  check_limit_on_mirrored_entries(api)
   if exec.stop(server, :term, 30s) is not :exited(0) { panic("the server didn't stop cleanly") }
 }
