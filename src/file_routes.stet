@@ -1,15 +1,13 @@
 // The routes that add, describe, send and remove files.
-import codec
 import error
 import json { Json }
-import sha256
 import server/attachments
 import server/http { Created, Reply, Request, Response, SignedIn }
 import server/verbs { Verbs }
-import ./analysis { Analysis, analyze }
 import ./matches
-import ./matrix { Matrix, max_dimension, max_entries }
+import ./matrix { max_dimension, max_entries }
 import ./matrix_market { Field, Invalid }
+import ./parsed { examine }
 import ./properties { Property }
 import ./state { database, FileId, FileName, StoredFile }
 import ./structure { Structure }
@@ -75,18 +73,11 @@ fn refusal(invalid: Invalid) -> error.Error {
   error.bad_request(reason, code: "invalid_matrix")
 }
 
-data Examined { id: FileId, analysis: Analysis, matrix: Matrix }
-
-fn examine(bytes: [u8]) -> Examined {
-  file = matrix_market.parse(bytes) catch invalid { fail refusal(invalid) }
-  Examined { id: codec.hex(sha256.sha256(bytes)), analysis: analyze(file), matrix: file.matrix }
-}
-
 data Naming is http.Query { name: FileName }
 
 // The same bytes always get the same id, so an upload is safe to send again.
 fn upload(caller: SignedIn<Text>, request: Request, naming: Naming, body: http.Body) -> Response {
-  examined = request.compute(() => examine(body.bytes))
+  examined = request.compute(() => examine(body.bytes) catch invalid { fail refusal(invalid) })
   id = examined.id
   folder = database.upload_folder()
   attachments.create_many(
@@ -107,7 +98,7 @@ fn upload(caller: SignedIn<Text>, request: Request, naming: Naming, body: http.B
       }
 
       state.files.insert(id, file)
-      state.matrices.put(id, examined.matrix)
+      state.matrices.put(id, examined.parsed)
       matches.schedule(edit state, edit tx, id)
       Created(describe(id, file)).respond()
     },

@@ -72,7 +72,7 @@ pub fn run_comparisons() {
 fn compare(job: jobs.Job<Comparison>) -> Outcome? {
   from = try store.read_state(database.state(), state => state.matrices.get(job.value.from))
   to = try store.read_state(database.state(), state => state.matrices.get(job.value.to))
-  cores.compute(() => search.find_renumbering(from, to))
+  cores.compute(() => search.find_renumbering(from.matrix, to.matrix))
     else fail error.unavailable("the comparison was interrupted")
 }
 

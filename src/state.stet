@@ -3,7 +3,7 @@ import server/attachments
 import server/saved_state { Tx }
 import server/store
 import ./analysis { Analysis }
-import ./matrix { Matrix }
+import ./parsed { Parsed }
 import ./renumbering { Renumbering }
 
 // The SHA-256 of a file's bytes, in hex.
@@ -41,7 +41,7 @@ pub type State {
   pub files: store.Table<FileId, StoredFile, store.InMemory, FileIndexes> = store.Table(),
 
   // What each file holds, for comparing it with files that come later.
-  pub matrices: store.Table<FileId, Matrix, store.OnDisk> = store.Table(),
+  pub matrices: store.Table<FileId, Parsed, store.OnDisk> = store.Table(),
 
   // A row for every two files that share a fingerprint.
   pub verdicts: store.Table<Pair, Verdict> = store.Table(),
@@ -68,7 +68,7 @@ pub State is saved_state.Stored {
 
   fn rules(before: State, after: State, edit tx: Tx) {
     // A new table won't compile until it's listed here.
-    State { files, matrices: _, verdicts, renumberings } = after
+    State { files, matrices, verdicts, renumberings } = after
 
     are_intact = files.all_changes(before.files, (id, old_file, new_file) => {
       file = new_file else return true
@@ -76,6 +76,18 @@ pub State is saved_state.Stored {
     })
 
     tx.guard_rule("a file is stored under its hash, and never edited", are_intact)
+
+    are_together = files.all_changes(
+      before.files,
+      (id, _, file) => matrices.has(id) == (file is not none),
+    )
+      and matrices.all_changes(before.matrices, (id, _, row) => {
+        if row is some(parsed) { files.has(id) and parsed.file_id == id } else { not files.has(id) }
+      })
+
+    kept_together =
+      tx.keeps_rule("each file has its own matrix, and no other is kept", are_together)
+    proved require kept_together
 
     have_evidence = verdicts.all_changes(before.verdicts, (pair, _, verdict) => {
       verdict != :verified or renumberings.has(pair)

@@ -1,17 +1,27 @@
-// Rows for tests that build a State by hand.
+// Rows for tests that build a State by hand. Each function takes cells such as "1 0; 0 2".
 import server/attachments
-import ./analysis
 import ./grids { file_text, matrix_of }
-import ./matrix_market { MatrixFile }
-import ./state { StoredFile }
+import ./parsed { Examined, examine }
+import ./state { FileId, State, StoredFile }
 
-// A file that holds rows such as "1 0; 0 2".
+pub fn examined(cells: Str) -> Examined {
+  examine(file_text(matrix_of(cells))) catch _ { panic("a grid is a matrix") }
+}
+
+pub fn id_of(cells: Str) -> FileId { examined(cells).id }
+
 pub fn stored_file(cells: Str) -> StoredFile {
   StoredFile {
     name: "a.mtx",
     uploaded_by: "ann",
     uploaded_at: Moment.epoch(),
     contents: attachments.fake_file(file_text(matrix_of(cells))),
-    analysis: analysis.analyze(MatrixFile { field: :real, matrix: matrix_of(cells) }),
+    analysis: examined(cells).analysis,
   }
+}
+
+// Adds a file and its matrix.
+pub fn add_file(edit state: State, cells: Str) {
+  state.files.insert(id_of(cells), stored_file(cells))
+  state.matrices.insert(id_of(cells), examined(cells).parsed)
 }
