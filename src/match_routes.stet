@@ -52,13 +52,13 @@ fn matches_in(state: State, id: Str) -> Matches? {
 }
 
 // For each row and column of one file, its number in the other, counting from 1 as the files do.
-data Evidence is Json { rows: List<u32>, columns: List<u32> }
+data Numbering is Json { rows: List<u32>, columns: List<u32> }
 
-fn show_renumbering(_: SignedIn<Text>, request: Request, id: Str, other: Str) -> Evidence {
+fn show_renumbering(_: SignedIn<Text>, request: Request, id: Str, other: Str) -> Numbering {
   pair = pair_of(id, other)
-  stored = database.read(request, state => error.found(state.renumberings.get(pair)))
+  stored = database.read(request, state => error.found(state.renumberings.get(pair))).renumbering
   is_reversed = id != pair.0
-  Evidence {
+  Numbering {
     rows: as_shown(stored.rows, is_reversed),
     columns: as_shown(stored.columns, is_reversed),
   }

@@ -7,7 +7,7 @@ import tasks
 import server/jobs
 import server/saved_state { Tx }
 import server/store
-import ./search { Outcome }
+import ./evidence { Finding, Operands }
 import ./state { database, FileId, State, Verdict, pair_of }
 
 // Every pair is compared, so the work grows with the square of this.
@@ -69,19 +69,21 @@ pub fn run_comparisons() {
 }
 
 // Returns none if either file has been deleted.
-fn compare(job: jobs.Job<Comparison>) -> Outcome? {
-  from = try store.read_state(database.state(), state => state.matrices.get(job.value.from))
-  to = try store.read_state(database.state(), state => state.matrices.get(job.value.to))
-  cores.compute(() => search.find_renumbering(from.matrix, to.matrix))
+fn compare(job: jobs.Job<Comparison>) -> Finding? {
+  pair = (job.value.from, job.value.to)
+  operands = try store.read_state(database.state(), state => Operands.load(state, pair))
+  cores.compute(() => operands.compare())
     else fail error.unavailable("the comparison was interrupted")
 }
 
-fn save(edit state: State, edit _tx: Tx, compared: Comparison, result: Outcome?) {
-  outcome = result else return
-  if not (state.files.has(compared.from) and state.files.has(compared.to)) { return }
+fn save(edit state: State, edit _tx: Tx, compared: Comparison, result: Finding?) {
+  finding = result else return
 
+  // A file may have been deleted meanwhile. If it came back, the pair has had a second job.
   pair = (compared.from, compared.to)
-  match outcome {
+  if state.verdicts.get(pair) != :pending { return }
+
+  match finding {
     :found(checked) => {
       state.renumberings.put(pair, checked)
       state.verdicts.put(pair, :verified)

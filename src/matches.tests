@@ -1,23 +1,12 @@
-import server/attachments
-import ./analysis
-import ./grids { matrix_of }
-import ./matrix_market { MatrixFile }
-import ./state { StoredFile }
+import ./stored { add_file, evidence_in, id_of, pair_for, stored_file }
 
 // Adds a file. All of these have the same fingerprint.
-fn add(edit state: State, id: Str) {
-  state.files.insert(id, StoredFile {
-    name: "a.mtx",
-    uploaded_by: "ann",
-    uploaded_at: Moment.epoch(),
-    contents: attachments.fake_file(id),
-    analysis: analysis.analyze(MatrixFile { field: :real, matrix: matrix_of("1") }),
-  })
-}
+fn add(edit state: State, id: Str) { state.files.insert(id, stored_file("1")) }
 
 test "a search that gave up is recorded as that" {
   var state = State {}, tx = saved_state.fake_tx("ann", Moment.epoch())
   for id in ["a", "b"] { add(edit state, id) }
+  schedule(edit state, edit tx, "b")
   save(edit state, edit tx, Comparison { from: "a", to: "b" }, :gave_up)
   expect state.verdicts.get(("a", "b")) == :gave_up
 }
@@ -27,6 +16,17 @@ test "a search that ends after one of its files was deleted saves nothing" {
   add(edit state, each("a", "b"))
   save(edit state, edit tx, Comparison { from: "a", to: "b" }, :exhausted)
   expect state.verdicts.size() == 0
+}
+
+test "a pair's second job doesn't undo its first" {
+  var state = State {}, tx = saved_state.fake_tx("ann", Moment.epoch())
+  for cells in ["1 2", "2 1"] { add_file(edit state, cells) }
+  schedule(edit state, edit tx, id_of("2 1"))
+  pair = pair_for("1 2", "2 1")
+  for finding in [Finding.found(evidence_in(state, pair)), :gave_up] {
+    save(edit state, edit tx, Comparison { from: pair.0, to: pair.1 }, finding)
+    expect state.verdicts.get(pair) == :verified and state.renumberings.has(pair)
+  }
 }
 
 test "200 files may share a fingerprint, and no more" {

@@ -12,7 +12,7 @@ pub type Outcome = found(Renumbering) | exhausted | gave_up
 
 // The work that wrong guesses may take, which is a few seconds' worth. It's counted in steps and
 // not in time, so that a busy machine gives the same answer.
-const usual_spare_steps = 50_000_000
+pub const usual_spare_steps = 50_000_000
 
 pub fn find_renumbering(
   from: Matrix,

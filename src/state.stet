@@ -3,8 +3,8 @@ import server/attachments
 import server/saved_state { Tx }
 import server/store
 import ./analysis { Analysis }
+import ./evidence { Evidence }
 import ./parsed { Parsed }
-import ./renumbering { Renumbering }
 
 // The SHA-256 of a file's bytes, in hex.
 pub type FileId = Text
@@ -46,8 +46,8 @@ pub type State {
   // A row for every two files that share a fingerprint.
   pub verdicts: store.Table<Pair, Verdict> = store.Table(),
 
-  // Each leads from the pair's first matrix to its second.
-  pub renumberings: store.Table<Pair, Renumbering, store.OnDisk> = store.Table(),
+  // A row for each pair that's `verified`.
+  pub renumberings: store.Table<Pair, Evidence, store.OnDisk> = store.Table(),
 }
 
 pub State is store.Tables
@@ -59,6 +59,15 @@ pub spec fn State.are_alike(self, a: Str, b: Str) -> Bool {
     and @files.row(b) is some(second)
     and first.analysis.fingerprint == second.analysis.fingerprint
 }
+
+// What's true of a new library, and is proved to stay true through every route and job.
+pub spec fn State.is_valid(self) -> Bool {
+  every pair: Pair {
+    (@verdicts.row(pair) == :verified) == (@renumberings.row(pair) is not none)
+  }
+}
+
+pub proof fn new_state_is_valid() { claim State {}.is_valid() }
 
 pub const database = saved_state.Database<State>.new()
 
@@ -90,9 +99,23 @@ pub State is saved_state.Stored {
     proved require kept_together
 
     have_evidence = verdicts.all_changes(before.verdicts, (pair, _, verdict) => {
-      verdict != :verified or renumberings.has(pair)
+      if verdict != :verified { return not renumberings.has(pair) }
+      renumberings.read(pair, evidence => evidence.pair == pair) else false
     })
 
-    tx.guard_rule("files become duplicates only with a checked renumbering", have_evidence)
+    tx.guard_rule(
+      "duplicates, and no others, have a renumbering that was checked on them",
+      have_evidence,
+    )
+
+    follow_verdicts = renumberings.all_changes(before.renumberings, (pair, _, _) => {
+      (verdicts.get(pair) == :verified) != (before.verdicts.get(pair) == :verified)
+    })
+
+    tx.guard_rule("a renumbering comes and goes only with its verdict", follow_verdicts)
+
+    if not tx.skips_proof {
+      proved require if before.is_valid() { after.is_valid() and follow_verdicts }
+    }
   }
 }

@@ -1,16 +1,21 @@
 // These tests break each rule in `State.rules` on purpose. The routes never do, so nothing else
 // would notice if a rule were weakened or removed.
-import ./grids { matrix_of }
-import ./stored { add_file, examined, id_of, stored_file }
+import ./stored { add_file, evidence_in, examined, id_of, pair_for, stored_file }
 
-const a = "1 2"
-const b = "2 1"
+const a = "1 2 3"
+const b = "2 3 1"
+const c = "3 1 2"
+const alone = "5"
 const unrelated = "7"
 
-// The name of the rule that refuses this edit of a library that holds the files `a` and `b`.
+// The name of the rule that refuses this edit of a library that holds `a`, `b`, `c` and `alone`.
+// Only `a` and `b` have been compared.
 fn refusal(make_edit: fn(edit State)) -> Text? {
   var before = State {}
-  for cells in [a, b] { add_file(edit before, cells) }
+  for cells in [a, b, c, alone] { add_file(edit before, cells) }
+  for pair in [pair_for(a, c), pair_for(b, c)] { before.verdicts.put(pair, :pending) }
+  mark_duplicates(edit before, pair_for(a, b), evidence_in(before, pair_for(a, b)))
+
   var after = copy before, tx = saved_state.fake_tx("ann", Moment.epoch())
   make_edit(edit after)
   saved_state.run_rules(before, after, edit tx)
@@ -45,18 +50,32 @@ test "each file has its own matrix, and no other is kept" {
   })
 
   expect refusal(state => {
-    state.files.remove(id_of(a))
-    state.matrices.remove(id_of(a))
+    state.files.remove(id_of(alone))
+    state.matrices.remove(id_of(alone))
   }) is none
 }
 
-test "files become duplicates only with a checked renumbering" {
-  pair = pair_of(id_of(a), id_of(b))
-  checked = renumbering.verify(matrix_of("1"), matrix_of("1"), [0], [0]) else panic("they're equal")
+fn mark_duplicates(edit state: State, pair: Pair, take checked: Evidence) {
+  state.verdicts.put(pair, :verified)
+  state.renumberings.put(pair, checked)
+}
+
+test "duplicates, and no others, have a renumbering that was checked on them" {
+  rule = "duplicates, and no others, have a renumbering that was checked on them"
+  pair = pair_for(a, c)
+  expect refusal(state => mark_duplicates(edit state, pair, evidence_in(state, pair))) is none
   expect refusal(state => state.verdicts.put(pair, :gave_up)) is none
-  expect refusal(state => state.verdicts.put(pair, :verified)) is not none
-  expect refusal(state => {
-    state.verdicts.put(pair, :verified)
-    state.renumberings.put(pair, checked)
-  }) is none
+  expect rule == refusal(state => state.verdicts.put(pair, :verified))
+  expect rule == refusal(state => state.verdicts.put(pair_for(a, b), :none_found))
+  for other in [pair_for(a, b), pair_for(b, c), (pair.1, pair.0), (pair.0, pair.0)] {
+    expect rule == refusal(state => mark_duplicates(edit state, pair, evidence_in(state, other)))
+  }
+}
+
+test "a renumbering comes and goes only with its verdict" {
+  rule = "a renumbering comes and goes only with its verdict"
+  (verified, pending) = (pair_for(a, b), pair_for(a, c))
+  expect rule == refusal(state => state.renumberings.remove(verified))
+  expect rule == refusal(state => state.renumberings.put(verified, evidence_in(state, pending)))
+  expect rule == refusal(state => state.renumberings.put(pending, evidence_in(state, pending)))
 }

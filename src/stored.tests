@@ -2,7 +2,8 @@
 import server/attachments
 import ./grids { file_text, matrix_of }
 import ./parsed { Examined, examine }
-import ./state { FileId, State, StoredFile }
+import ./state { FileId, Pair, State, StoredFile, pair_of }
+import ./evidence { Evidence, Operands }
 
 pub fn examined(cells: Str) -> Examined {
   examine(file_text(matrix_of(cells))) catch _ { panic("a grid is a matrix") }
@@ -24,4 +25,13 @@ pub fn stored_file(cells: Str) -> StoredFile {
 pub fn add_file(edit state: State, cells: Str) {
   state.files.insert(id_of(cells), stored_file(cells))
   state.matrices.insert(id_of(cells), examined(cells).parsed)
+}
+
+pub fn pair_for(a: Str, b: Str) -> Pair { pair_of(id_of(a), id_of(b)) }
+
+// Compares two stored files that are duplicates.
+pub fn evidence_in(state: State, pair: Pair) -> Evidence {
+  operands = Operands.load(state, pair) else panic("both are stored")
+  :found(checked) = operands.compare() else panic("they're duplicates")
+  checked
 }
