@@ -65,6 +65,13 @@ fn show_renumbering(_: SignedIn<Text>, request: Request, id: Str, other: Str) ->
 }
 
 fn as_shown(numbers: [u32], is_reversed: Bool) -> List<u32> {
+  claim result.size == numbers.size
+  claim if renumbering.is_one_to_one(numbers, numbers.size) {
+    every at, number in numbers {
+      if is_reversed { result[number] == at + 1 } else { result[at] == number + 1 }
+    }
+  }
+
   forward = if is_reversed { renumbering.inverse(numbers) } else { copy numbers }
   forward.map(number => number + 1)
 }

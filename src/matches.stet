@@ -8,7 +8,7 @@ import server/jobs
 import server/saved_state { Tx }
 import server/store
 import ./evidence { Finding, Operands }
-import ./state { database, FileId, State, Verdict, pair_of }
+import ./state { database, FileId, Pair, State, Verdict, pair_of }
 
 // Every pair is compared, so the work grows with the square of this.
 const max_files_per_fingerprint = 200
@@ -20,6 +20,16 @@ pub fn of(state: State, id: Str) -> List<FileId> {
   file = state.files.get(id) else panic("the caller has found the file")
   alike = state.files.all_with_key(it => it.fingerprint, file.analysis.fingerprint).keys()
   alike.filter(other => other != id)
+}
+
+// Whether this is the pair of `id` and one of the others.
+spec fn is_pair_with(pair: Pair, id: Str, others: [FileId]) -> Bool {
+  pair.0 < pair.1
+    and ((pair.0 == id and others.has(pair.1)) or (pair.1 == id and others.has(pair.0)))
+}
+
+spec fn is_match_of(state: State, pair: Pair, id: Str) -> Bool {
+  pair.0 < pair.1 and (pair.0 == id or pair.1 == id) and state.are_alike(pair.0, pair.1)
 }
 
 data Comparison { from: FileId, to: FileId }
@@ -34,6 +44,17 @@ Comparisons is jobs.Queue {
 
 // Call this in the change that adds the file, once it's in.
 pub fn schedule(edit state: State, edit tx: Tx, id: Str) {
+  claim if succeeds {
+    every pair: Pair {
+      state.verdicts.row(pair)
+        == if is_match_of(old state, pair, id) {
+          some(Verdict.pending)
+        } else {
+          (old state).verdicts.row(pair)
+        }
+    }
+  }
+
   others = of(state, id)
   if others.size >= max_files_per_fingerprint {
     fail error.conflict(
@@ -42,7 +63,16 @@ pub fn schedule(edit state: State, edit tx: Tx, id: Str) {
     )
   }
 
-  for other in others {
+  for done, other in others {
+    invariant every pair: Pair {
+      state.verdicts.row(pair)
+        == if is_pair_with(pair, id, others[..done]) {
+          some(Verdict.pending)
+        } else {
+          (old state).verdicts.row(pair)
+        }
+    }
+
     (from, to) = pair_of(id, other)
     state.verdicts.insert((from, to), :pending)
     Comparisons {}.add(edit tx, id, Comparison { from, to })
@@ -51,9 +81,27 @@ pub fn schedule(edit state: State, edit tx: Tx, id: Str) {
 
 // Call this in the change that removes the file, while it's still in.
 pub fn forget(edit state: State, id: Str) {
-  for other in of(state, id) {
+  claim every pair: Pair {
+    is_forgotten_if(is_match_of(old state, pair, id), old state, state, pair)
+  }
+
+  others = of(state, id)
+  for done, other in others {
+    invariant every pair: Pair {
+      is_forgotten_if(is_pair_with(pair, id, others[..done]), old state, state, pair)
+    }
+
     state.verdicts.remove(pair_of(id, other))
     state.renumberings.remove(pair_of(id, other))
+  }
+}
+
+spec fn is_forgotten_if(should_be: Bool, before: State, after: State, pair: Pair) -> Bool {
+  if should_be {
+    after.verdicts.row(pair) is none and after.renumberings.row(pair) is none
+  } else {
+    after.verdicts.row(pair) == before.verdicts.row(pair)
+      and identical(after.renumberings.row(pair), before.renumberings.row(pair))
   }
 }
 

@@ -63,7 +63,8 @@ pub spec fn State.are_alike(self, a: Str, b: Str) -> Bool {
 // What's true of a new library, and is proved to stay true through every route and job.
 pub spec fn State.is_valid(self) -> Bool {
   every pair: Pair {
-    (@verdicts.row(pair) == :verified) == (@renumberings.row(pair) is not none)
+    (@verdicts.row(pair) is not none) == (pair.0 < pair.1 and @are_alike(pair.0, pair.1))
+      and (@verdicts.row(pair) == :verified) == (@renumberings.row(pair) is not none)
   }
 }
 
