@@ -27,6 +27,10 @@ const store_options = saved_state.Options {
 }
 
 fn add_routes(edit router: http.Router<Text>) {
+  claim before http.Router.adds(_, route, _) {
+    route.entry is :credential or route.text == "GET /healthz"
+  }
+
   file_routes.add_routes(edit router)
   match_routes.add_routes(edit router)
   selection_routes.add_routes(edit router)

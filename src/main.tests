@@ -1,9 +1,12 @@
 // These tests run the real server on a simulated network, disk and clock.
-import json
+import codec
+import json { Json }
+import sha256
 import tasks
 import server/access_test { Customer }
 import server/request_search
 import server/scenarios { Reply, TestClient, anonymous, as_user, kill, power_loss, start, wait }
+import server/two_worlds
 import ./grids { file_text, matrix_of, rings }
 
 with scenarios
@@ -59,6 +62,13 @@ test "only a maintainer may call" {
         expect stranger.get("/matrices{path}").status() == 401
       }
     }
+  })
+}
+
+test "a stranger can't tell what the library holds" {
+  two_worlds.run(with_server, worlds => {
+    guesser = as_user("bo").with_header("authorization", "Bearer a-guess")
+    _ = worlds.secretly(owner: ann(), outsiders: [guesser, anonymous()], () => upload(lower()))
   })
 }
 
@@ -259,6 +269,103 @@ test "a selection that can't be understood is refused" {
     expect select(["pretty"], 100).status() == 400 and select([], -1).status() == 400
     expect ann().post("/selections", `{"property":["tall"],"budget_bytes":1}`).status() == 400
     expect ann().post("/selections", `{"properties":["tall"]}`).status() == 400
+  })
+}
+
+// Samples in one `family` share a fingerprint, and those of one `kind` are duplicates.
+table Sample  | family: Int | kind: Int | lines: Str {
+  spelled_out | 1           | 1         | "real general;2 2 3;1 1 1;1 2 1;2 1 1"
+  half_given  | 1           | 1         | "integer symmetric;2 2 2;2 1 1;2 2 1"
+  pattern     | 1           | 1         | "pattern general;2 2 3;2 2;1 1;1 2"
+  one_ring    | 2           | 2         | "pattern general;4 4 8;1 1;1 2;2 2;2 3;3 3;3 4;4 4;4 1"
+  two_rings   | 2           | 3         | "pattern general;4 4 8;1 1;1 2;2 1;2 2;3 3;3 4;4 3;4 4"
+}
+
+fn Sample.text(self) -> Text {
+  "%%MatrixMarket matrix coordinate {@lines.replace(";", "\n")}"
+}
+
+fn Sample.id(self) -> Text { codec.hex(sha256.sha256(@text())) }
+
+type Action = add(Sample) | delete(Sample) | cut_power | let_days_pass
+type Actions = List<Action> where it.size <= 10
+
+data Listed { id: Text }
+data MatchLists is Json { duplicates: List<Listed>, possible_matches: List<Listed> }
+
+fn expect_library(stored: [Sample]) {
+  for sample in Sample.all {
+    download = ann().get("/matrices/{sample.id()}/file")
+    if not stored.has(sample) {
+      expect download.status() == 404
+      continue
+    }
+
+    expect download.body == sample.text()
+    found = json.decode<MatchLists>(matches_of(sample.id()).body)
+    alike = stored.filter(other => other != sample and other.family == sample.family)
+    expect found.duplicates.map(listed => listed.id).sorted()
+      == alike.filter(other => other.kind == sample.kind).map(other => other.id()).sorted()
+    expect found.possible_matches.map(listed => listed.id).sorted()
+      == alike.filter(other => other.kind != sample.kind).map(other => other.id()).sorted()
+  }
+}
+
+test "the server agrees with a plain list of files" (actions: Actions) {
+  set_time_limit(120s)
+  with_server(() => {
+    var stored = List<Sample>()
+    for action in actions {
+      match action {
+        :add(sample) => {
+          expect upload(sample.text()).status() == if stored.has(sample) { 200 } else { 201 }
+          stored.push_unique(sample)
+        }
+        :delete(sample) => {
+          status = ann().delete("/matrices/{sample.id()}").status()
+          expect status == if stored.has(sample) { 204 } else { 404 }
+          stored.retain(other => other != sample)
+        }
+        :cut_power => {
+          power_loss()
+          start([])
+        }
+        :let_days_pass => wait(48h)
+      }
+
+      wait(1s)
+      expect_library(stored)
+    }
+  })
+}
+
+test "whatever fails, a deletion happens wholly or not at all, and spares the other files" {
+  set_time_limit(120s)
+  with_server(() => {
+    for sample in [Sample.spelled_out, :half_given] { _ = add(sample.text()) }
+    wait(1s)
+    path = "/matrices/{Sample.half_given.id()}"
+    deletion = simulate(() => ann().delete(path))
+    is_kept = ann().get(path).status() == 200
+    if deletion.end is :status(204) { expect not is_kept }
+    expect_library(if is_kept { [:spelled_out, :half_given] } else { [:spelled_out] })
+  })
+}
+
+test "a file that's deleted and uploaded at the same time is whole if it's there" {
+  with_server(() => {
+    for sample in [Sample.spelled_out, :half_given] { _ = add(sample.text()) }
+    statuses = simulate(only: [], () => tasks.map_index(2, caller => {
+      if caller == 0 {
+        return ann().delete("/matrices/{Sample.half_given.id()}").status()
+      }
+
+      upload(Sample.half_given.text()).status()
+    }))
+
+    wait(48h)
+    expect statuses == [204, 200] or statuses == [204, 201]
+    expect_library(if statuses[1] == 201 { [:spelled_out, :half_given] } else { [:spelled_out] })
   })
 }
 
