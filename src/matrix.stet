@@ -41,6 +41,8 @@ pub type Matrix {
   pub readonly entries: List<Entry>,
 }
   claim every entry in @entries { entry.row < @rows and entry.column < @columns }
+  claim every entry in @entries { not entry.value.is_zero() }
+  claim every at in 1..@entries.size { @entries[at - 1].position() < @entries[at].position() }
 
 pub Matrix is store.Row
 
@@ -49,6 +51,12 @@ pub data RepeatedEntry { row: u32, column: u32 }
 // The entries may come in any order, and may include zeros.
 pub fn Matrix.new(rows: Dimension, columns: Dimension, take entries: List<Entry>) -> Matrix {
   require entries.all(entry => entry.row < rows and entry.column < columns)
+  claim fails == not (old entries).all_distinct(entry => entry.position())
+  claim if succeeds {
+    result.rows == rows
+      and result.columns == columns
+      and is_permutation(result.entries, (old entries).filter(entry => not entry.value.is_zero()))
+  }
 
   entries.sort_by_int(entry => entry.position())
   for at in 1..entries.size {
@@ -60,4 +68,31 @@ pub fn Matrix.new(rows: Dimension, columns: Dimension, take entries: List<Entry>
 
   entries.retain(entry => not entry.value.is_zero())
   Matrix { rows, columns, entries }
+}
+
+pub spec fn is_ascending(entries: [Entry]) -> Bool {
+  every later in 0..entries.size {
+    every earlier in 0..later { entries[earlier].position() < entries[later].position() }
+  }
+}
+
+pub proof fn neighbors_in_order_ascend(entries: [Entry]) {
+  require every at in 1..entries.size { entries[at - 1].position() < entries[at].position() }
+  claim is_ascending(entries)
+}
+
+// Two ascending lists that have the same positions have them in the same places.
+pub proof fn positions_line_up(a: [Entry], b: [Entry]) {
+  require is_ascending(a), is_ascending(b)
+  require every x in a {
+    any y in b { x.position() == y.position() }
+  }
+
+  require every y in b {
+    any x in a { x.position() == y.position() }
+  }
+
+  claim a.size == b.size and every at, x in a { x.position() == b[at].position() }
+
+  same_members_sorted(a.map(x => x.position()), b.map(y => y.position()), (x, y) => x < y)
 }

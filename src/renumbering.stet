@@ -41,7 +41,8 @@ pub fn verify(
   take rows: List<u32>,
   take columns: List<u32>,
 ) -> Renumbering? {
-  claim if result is some(checked) { renumbers(from, to, checked.rows, checked.columns) }
+  claim (result is not none) == renumbers(from, to, old rows, old columns)
+  claim if result is some(checked) { checked.rows == old rows and checked.columns == old columns }
 
   if from.rows != to.rows or from.columns != to.columns { return none }
   if not has_each_once(rows, from.rows) or not has_each_once(columns, from.columns) { return none }
@@ -51,6 +52,15 @@ pub fn verify(
   })
 
   moved.sort_by_int(entry => entry.position())
+  prove if renumbers(from, to, rows, columns) { moved == to.entries } by {
+    matrix.neighbors_in_order_ascend(from.entries)
+    matrix.neighbors_in_order_ascend(to.entries)
+    prove moved.all_distinct(entry => entry.position())
+    prove matrix.is_ascending(moved)
+    matrix.positions_line_up(moved, to.entries)
+    prove every at, entry in moved { entry == to.entries[at] }
+  }
+
   if moved == to.entries { Renumbering { rows, columns } } else { none }
 }
 
