@@ -1,7 +1,9 @@
 // What a matrix looks like: its symmetry, its distance from the diagonal and its blocks.
+part proofs/structure
+
 import graph
 import json { Json }
-import ./matrix { Dimension, Entry, Matrix }
+import ./matrix { Dimension, Entry, Matrix, Value }
 
 pub data Structure is Json {
   rows: Dimension,
@@ -37,14 +39,42 @@ pub fn describe(subject: Matrix) -> Structure {
   }
 }
 
+// The matrix is square, and each nonzero has one opposite it whose value agrees with its own.
+spec fn is_mirrored_by(subject: Matrix, agree: fn(Value, Value) -> Bool) -> Bool {
+  subject.rows == subject.columns and every entry in subject.entries {
+    any other in subject.entries {
+      other.row == entry.column and other.column == entry.row and agree(entry.value, other.value)
+    }
+  }
+}
+
 fn symmetry(subject: Matrix) -> Symmetry {
+  claim result.structural == is_mirrored_by(subject, (_, _) => true)
+  claim result.symmetric == is_mirrored_by(subject, (a, b) => b == a)
+  claim result.skew_symmetric == is_mirrored_by(subject, (a, b) => b == a.negated())
+  claim result.hermitian == is_mirrored_by(subject, (a, b) => b == a.conjugate())
+
   var mirrored =
     subject.entries.map(entry => Entry { ..entry, row: entry.column, column: entry.row })
   mirrored.sort_by_int(entry => entry.position())
 
+  proof sorting_pairs_opposites(subject, mirrored, (_, _) => true)
+  proof sorting_pairs_opposites(subject, mirrored, (a, b) => b == a)
+  proof sorting_pairs_opposites(subject, mirrored, (a, b) => b == a.negated())
+  proof sorting_pairs_opposites(subject, mirrored, (a, b) => b == a.conjugate())
+
   var structural = subject.rows == subject.columns
   var symmetric = true, skew_symmetric = true, hermitian = true
   for at, entry in subject.entries {
+    invariant structural
+      == (subject.rows == subject.columns
+        and every i in 0..at { mirrored[i].position() == subject.entries[i].position() })
+    invariant symmetric == every i in 0..at { mirrored[i].value == subject.entries[i].value }
+    invariant skew_symmetric
+      == every i in 0..at { mirrored[i].value == subject.entries[i].value.negated() }
+    invariant hermitian
+      == every i in 0..at { mirrored[i].value == subject.entries[i].value.conjugate() }
+
     image = mirrored[at]
     if image.position() != entry.position() { structural = false }
     if image.value != entry.value { symmetric = false }
