@@ -28,6 +28,10 @@ pub data Blocks { count: Size, largest: Block?, empty_rows: Size, empty_columns:
 pub data Block { rows: Size, columns: Size, nonzeros: Size }
 
 pub fn describe(subject: Matrix) -> Structure {
+  claim result.symmetry == symmetry(subject)
+    and result.bandwidth == bandwidth(subject.entries)
+    and result.blocks == blocks(subject)
+
   Structure {
     rows: subject.rows,
     columns: subject.columns,
@@ -109,22 +113,140 @@ fn bandwidth(entries: [Entry]) -> Bandwidth {
   Bandwidth { lower, upper }
 }
 
-fn blocks(subject: Matrix) -> Blocks {
-  // The rows are numbered first, and then the columns.
-  var joined = graph.UnionFind()
-  for entry in subject.entries { _ = joined.union(entry.row, subject.rows + entry.column) }
+// No nonzero has its row in one part and its column in another. `parts` has a number for each row,
+// and then for each column.
+spec fn is_split(entries: [Entry], rows: Int, parts: [Int]) -> Bool {
+  every entry in entries { parts.get(entry.row) == parts.get(rows + entry.column) }
+}
 
-  var groups =
-    List.filled(subject.rows + subject.columns, Block { rows: 0, columns: 0, nonzeros: 0 })
-  for row in 0..subject.rows { groups[joined.find(row)].rows += 1 }
-  for column in 0..subject.columns { groups[joined.find(subject.rows + column)].columns += 1 }
-  for entry in subject.entries { groups[joined.find(entry.row)].nonzeros += 1 }
+// The rows and columns are in independent parts, and no part could be split any further.
+spec fn is_finest_split(subject: Matrix, parts: [Int]) -> Bool {
+  parts.size == subject.rows + subject.columns
+    and (every part in parts { 0 <= part < parts.size })
+    and is_split(subject.entries, subject.rows, parts)
+    and every other: List<Int> {
+      if is_split(subject.entries, subject.rows, other) {
+        every node, part in parts { other.get(node) == other.get(part) }
+      }
+    }
+}
+
+fn finest_split(subject: Matrix) -> List<Size> {
+  claim is_finest_split(subject, result)
+
+  var joined = graph.UnionFind()
+  for done, entry in subject.entries {
+    invariant every node in 0..subject.rows + subject.columns {
+      0 <= joined.smallest_in_set(node) <= node
+    }
+
+    invariant every earlier in subject.entries[..done] {
+      joined.smallest_in_set(earlier.row) == joined.smallest_in_set(subject.rows + earlier.column)
+    }
+
+    invariant every other: List<Int> {
+      if is_split(subject.entries, subject.rows, other) {
+        every node in 0..subject.rows + subject.columns {
+          other.get(node) == other.get(joined.smallest_in_set(node))
+        }
+      }
+    }
+
+    _ = joined.union(entry.row, subject.rows + entry.column)
+  }
+
+  joined.labels(subject.rows + subject.columns)
+}
+
+spec fn nonzeros_in(subject: Matrix, parts: [Int], part: Int) -> Int {
+  subject.entries.count(entry => parts.get(entry.row) == part)
+}
+
+spec fn measures(block: Block, subject: Matrix, parts: [Int], part: Int) -> Bool {
+  block.rows == range_list(0, subject.rows).count(row => parts.get(row) == part)
+    and block.columns
+      == range_list(0, subject.columns).count(column => parts.get(subject.rows + column) == part)
+    and block.nonzeros == nonzeros_in(subject, parts, part)
+}
+
+fn measure_parts(subject: Matrix, parts: [Size]) -> List<Block> {
+  claim result.size == parts.size
+  claim every part, block in result { measures(block, subject, parts, part) }
+
+  var groups = List.filled(parts.size, Block { rows: 0, columns: 0, nonzeros: 0 })
+  for row in 0..subject.rows {
+    invariant groups.size == parts.size and every part, block in groups {
+      block.rows == range_list(0, row).count(done => parts.get(done) == part)
+        and block.columns == 0
+        and block.nonzeros == 0
+    }
+
+    groups[parts[row]].rows += 1
+  }
+
+  for column in 0..subject.columns {
+    invariant groups.size == parts.size and every part, block in groups {
+      block.rows == range_list(0, subject.rows).count(done => parts.get(done) == part)
+        and block.columns
+          == range_list(0, column).count(done => parts.get(subject.rows + done) == part)
+        and block.nonzeros == 0
+    }
+
+    groups[parts[subject.rows + column]].columns += 1
+  }
+
+  for at, entry in subject.entries {
+    invariant groups.size == parts.size and every part, block in groups {
+      block.rows == range_list(0, subject.rows).count(done => parts.get(done) == part)
+        and block.columns
+          == range_list(0, subject.columns).count(done => parts.get(subject.rows + done) == part)
+        and block.nonzeros == subject.entries[..at].count(done => parts.get(done.row) == part)
+    }
+
+    groups[parts[entry.row]].nonzeros += 1
+  }
+
+  groups
+}
+
+fn blocks(subject: Matrix) -> Blocks {
+  spec split = finest_split(subject)
+  claim result.count
+    == range_list(0, split.size).count(part => nonzeros_in(subject, split, part) > 0)
+  claim (result.largest is none) == subject.entries.is_empty()
+  claim if result.largest is some(largest) {
+    (any part in 0..split.size { measures(largest, subject, split, part) })
+      and every part in 0..split.size { nonzeros_in(subject, split, part) <= largest.nonzeros }
+  }
+
+  claim result.empty_rows
+    == range_list(0, subject.rows).count(row => not subject.entries.any(entry => entry.row == row))
+  claim result.empty_columns == range_list(0, subject.columns)
+    .count(column => not subject.entries.any(entry => entry.column == column))
+
+  parts = finest_split(subject)
+  var groups = measure_parts(subject, parts)
+  empty_rows = parts[..subject.rows].count(part => groups[part].nonzeros == 0)
+  empty_columns = parts[subject.rows..].count(part => groups[part].nonzeros == 0)
+  prove every row in 0..subject.rows {
+    (groups[parts[row]].nonzeros == 0) == not subject.entries.any(entry => entry.row == row)
+  } by {
+    empty_nodes_are_alone(subject, parts, row)
+  }
+
+  prove every column in 0..subject.columns {
+    (groups[parts[subject.rows + column]].nonzeros == 0)
+      == not subject.entries.any(entry => entry.column == column)
+  } by {
+    empty_nodes_are_alone(subject, parts, subject.rows + column)
+  }
+
   groups.retain(group => group.nonzeros > 0)
 
   Blocks {
     count: groups.size,
     largest: groups.max_by(block => (block.nonzeros, block.rows, block.columns)),
-    empty_rows: subject.rows - groups.sum(block => block.rows),
-    empty_columns: subject.columns - groups.sum(block => block.columns),
+    empty_rows,
+    empty_columns,
   }
 }

@@ -39,3 +39,17 @@ proof fn sorting_pairs_opposites(
     prove every at, entry in subject.entries { agree(entry.value, mirrored[at].value) }
   }
 }
+
+// A row's or a column's part has nonzeros only if it has some itself, or it could be split off.
+proof fn empty_nodes_are_alone(subject: Matrix, parts: [Int], node: Int) {
+  require is_finest_split(subject, parts), 0 <= node < parts.size
+  claim (nonzeros_in(subject, parts, parts[node]) > 0)
+    == any entry in subject.entries { entry.row == node or subject.rows + entry.column == node }
+
+  if every entry in subject.entries { entry.row != node and subject.rows + entry.column != node } {
+    apart = range_list(0, parts.size).map(other => Int(other == node))
+    prove is_split(subject.entries, subject.rows, apart)
+    prove every at, part in parts { apart.get(at) == apart.get(part) }
+    prove every entry in subject.entries { parts[entry.row] != parts[node] }
+  }
+}
