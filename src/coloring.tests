@@ -1,9 +1,19 @@
 import random
-import ./grids { Grid, matrix_of, random_grid, rings, shuffled, sparse }
+import ./grids { Grid, chain, matrix_of, ones_at, random_grid, rings, shuffled, sparse }
 
 test "renumbering never changes the fingerprint" (seed: u64) {
   var rng = random.new(seed)
   original = sparse(random_grid(edit rng, 14))
+  expect fingerprint(shuffled(edit rng, original)) == fingerprint(original)
+}
+
+test "renumbering doesn't change a fingerprint that takes hundreds of rounds" (seed: u64) {
+  var rng = random.new(seed)
+  length = 100 + rng.below(400)
+
+  // The second chain ties with the first, node for node.
+  first = chain(edit rng, length).keys()
+  original = ones_at(2 * length + 2, first + first.map(((i, j)) => (length + i, length + 1 + j)))
   expect fingerprint(shuffled(edit rng, original)) == fingerprint(original)
 }
 

@@ -80,6 +80,15 @@ pub fn rings(sizes: [Int]) -> Matrix {
   ones_at(start, positions)
 }
 
+// A long, thin block: each row is joined to the next by a column, and a few more entries are
+// scattered over it. It has `length` rows and one more column, which are counted from `start`.
+pub fn chain(edit rng: random.Rng, length: Int, start: (Int, Int) = (0, 0)) -> Set<(Int, Int)> {
+  var positions = Set<(Int, Int)>()
+  for i in 0..length { positions.extend([(i, i), (i, i + 1)]) }
+  for _ in 0..rng.below(4) { positions.add((rng.below(length), rng.below(length + 1))) }
+  Set.of(positions.map(((i, j)) => (start.0 + i, start.1 + j)))
+}
+
 // Writes a real matrix as a Matrix Market file.
 pub fn file_text(subject: Matrix) -> Text {
   var text = "%%MatrixMarket matrix coordinate real general\n"

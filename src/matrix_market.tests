@@ -1,3 +1,4 @@
+import random
 import ./grids { matrix_of, sparse }
 
 // Parses a file of this kind, whose other lines are separated by semicolons.
@@ -28,6 +29,34 @@ test "half a matrix is mirrored" {
   expect read_file("real skew-symmetric", "2 2 1;2 1 3") == matrix_of("0 -3; 3 0")
   expect read_file("complex hermitian", "2 2 2;1 1 5 0;2 1 3 4")
     == sparse([[Value(5.0), Value(3.0, -4.0)], [Value(3.0, 4.0), Value(0.0)]])
+}
+
+test "a file is read as the grid that it was written from, in any order and storage" (
+  seed: u64,
+  storage: Storage,
+) {
+  var rng = random.new(seed), lines = List<Text>()
+  side = 1 + rng.below(30)
+  var cells = List.filled(side, List.filled(side, Value(0.0)))
+  for row in 0..side {
+    for column in 0..row {
+      if rng.below(4) > 0 { continue }
+      (i, j) = if rng.below(2) == 0 { (row, column) } else { (column, row) }
+      (real, imaginary) = (F64(rng.below(5) - 2) * rng.float(), F64(rng.below(3) - 1) * 1e-300)
+      lines.push("{i + 1} {j + 1} {real} {imaginary}")
+      cells[i][j] = Value(real, imaginary)
+      cells[j][i] = match storage {
+        :general => Value(0.0)
+        :symmetric => Value(real, imaginary)
+        :skew_symmetric => Value(-real, -imaginary)
+        :hermitian => Value(real, -imaginary)
+      }
+    }
+  }
+
+  rng.shuffle(edit lines)
+  expect read_file("complex {storage.word}", "{side} {side} {lines.size};{lines.join(";")}")
+    == sparse(cells)
 }
 
 test "the limit on entries counts mirrored ones" {

@@ -1,4 +1,5 @@
-import ./grids { matrix_of, ones_at, sparse }
+import random
+import ./grids { Grid, matrix_of, ones_at, random_grid, sparse }
 import ./matrix { Matrix, Value }
 import ./matrix_market { Field, MatrixFile }
 
@@ -39,4 +40,52 @@ test "sizes change at 1,000 and 100,000 nonzeros" {
     sample.structure.nonzeros = nonzeros
     expect of(sample).filter(property => property is :small | :medium | :large) == [size]
   }
+}
+
+// README.md's definitions, read straight off the cells. Returns none for the properties that the
+// other tests cover.
+fn plainly_has(cells: Grid, property: Property) -> Bool? {
+  (rows, columns) = (cells.size, cells[0].size)
+  var offsets = Set<Int>()
+  for i, row in cells {
+    for j, value in row {
+      if not value.is_zero() { offsets.add(j - i) }
+    }
+  }
+
+  match property {
+    :square => rows == columns
+    :tall => rows > columns
+    :wide => rows < columns
+    :diagonal => offsets.all(offset => offset == 0)
+    :tridiagonal => offsets.has(-1) and offsets.has(1) and offsets.all(offset => offset.abs() <= 1)
+    :banded => offsets.all(offset => 10 * offset.abs() <= max(rows, columns))
+    :lower_triangular => offsets.any(offset => offset < 0) and offsets.all(offset => offset <= 0)
+    :upper_triangular => offsets.any(offset => offset > 0) and offsets.all(offset => offset >= 0)
+    :zero_on_diagonal => any i in 0..min(rows, columns) { cells[i][i].is_zero() }
+    :empty_rows => cells.any(row => row.all(value => value.is_zero()))
+    :empty_columns => any j in 0..columns { cells.all(row => row[j].is_zero()) }
+    else => none
+  }
+}
+
+test "the properties agree with their definitions, on a banded grid" (seed: u64) {
+  var rng = random.new(seed)
+  var cells = random_grid(edit rng, 24)
+  (lower, upper) = (rng.below(4), rng.below(4))
+  for i, edit row in cells {
+    for j, edit value in row {
+      if i - j > lower or j - i > upper { value = Value(0.0) }
+    }
+  }
+
+  found = of(analyzed(sparse(cells)))
+  for property in Property.all {
+    if plainly_has(cells, property) is some(expected) { expect found.has(property) == expected }
+  }
+}
+
+test "a matrix with no nonzeros has no blocks" {
+  expect names(matrix_of("0 0"))
+    == "wide diagonal banded zero_on_diagonal empty_rows empty_columns real small"
 }

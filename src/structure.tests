@@ -1,6 +1,6 @@
 import random
-import ./grids { Grid, matrix_of, random_grid, sparse }
-import ./matrix { Value }
+import ./grids { Grid, chain, matrix_of, ones_at, random_grid, shuffled, sparse }
+import ./matrix { Value, max_dimension }
 
 test "symmetry comes from the values" {
   expect symmetry(matrix_of("1 2; 2 0"))
@@ -57,7 +57,7 @@ fn plain_blocks(positions: [(Int, Int)]) -> List<Block> {
 
 test "the description agrees with the definitions, on a dense grid" (seed: u64) {
   var rng = random.new(seed), positions = List<(Int, Int)>()
-  cells = random_grid(edit rng, 6)
+  cells = random_grid(edit rng, 6 + rng.below(2) * 18)
   for i, row in cells {
     for j, value in row {
       if value != Value(0.0) { positions.push((i, j)) }
@@ -81,4 +81,46 @@ test "the description agrees with the definitions, on a dense grid" (seed: u64) 
     empty_rows: cells.size - Set.of(positions.map(position => position.0)).size,
     empty_columns: cells[0].size - Set.of(positions.map(position => position.1)).size,
   }
+}
+
+test "blocks that were planted in a large matrix are found after a shuffle" (seed: u64) {
+  var rng = random.new(seed), planted = List<Block>(), positions = List<(Int, Int)>()
+  var rows = 0, columns = 0
+  for _ in 0..1 + rng.below(20) {
+    length = 1 + rng.below(300)
+    block = chain(edit rng, length, (rows, columns))
+    planted.push(Block { rows: length, columns: length + 1, nonzeros: block.size })
+    positions.extend(block.keys())
+    rows += length
+    columns += length + 1
+  }
+
+  side = columns + rng.below(50)
+  expect blocks(shuffled(edit rng, ones_at(side, positions))) == Blocks {
+    count: planted.size,
+    largest: planted.sorted_by(block => (block.nonzeros, block.rows)).last(),
+    empty_rows: side - rows,
+    empty_columns: side - columns,
+  }
+}
+
+test "one entry decides the symmetry of a matrix with the most rows" (seed: u64) {
+  var rng = random.new(seed), values = Map<(u32, u32), Value>()
+  for _ in 0..500 {
+    row = u32(1 + rng.below(max_dimension - 1))
+    column = u32(rng.below(row))
+    values[(row, column)] = Value(1.0, 2.0)
+    values[(column, row)] = Value(1.0, -2.0)
+  }
+
+  var entries = values.map(((row, column), value) => Entry { row, column, value })
+  whole = Symmetry { structural: true, symmetric: false, skew_symmetric: false, hermitian: true }
+  expect symmetry(Matrix(max_dimension, max_dimension, entries)) == whole
+
+  flawed = rng.below(entries.size)
+  entries[flawed].value = Value(3.0)
+  expect symmetry(Matrix(max_dimension, max_dimension, entries))
+    == Symmetry { ..whole, hermitian: false }
+  entries[flawed].value = Value(0.0)
+  expect not symmetry(Matrix(max_dimension, max_dimension, entries)).structural
 }
