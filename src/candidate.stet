@@ -15,3 +15,8 @@ pub fn mask_of(listed: [Property]) -> u32 {
   for property in listed { mask |= u32(1) << Int(property) }
   mask
 }
+
+// Each of these files is one of the library's, and none comes twice.
+pub spec fn is_drawn_from(files: [Candidate], library: [Candidate]) -> Bool {
+  files.all_distinct(file => file) and every file in files { library.has(file) }
+}

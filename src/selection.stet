@@ -1,6 +1,6 @@
 // Selects a test set within a download budget.
 import json { Json }
-import ./candidate { Candidate }
+import ./candidate { Candidate, is_drawn_from }
 import ./cover
 import ./properties { Property }
 import ./variety
@@ -13,6 +13,15 @@ pub fn select(library: [Candidate], wanted: [Property], budget: Size) -> Selecti
   claim every property: Property {
     result.uncovered.has(property)
       == (wanted.has(property) and every file in result.files { not file.properties.has(property) })
+  }
+
+  claim is_drawn_from(result.files, library)
+
+  // A file that was asked for is left out only if it doesn't fit, or the set has one like it.
+  claim every file in library {
+    if wanted.is_empty() or any property in wanted { file.properties.has(property) } {
+      file.bytes > budget - result.total_bytes or variety.has_match(result.files, file)
+    }
   }
 
   covering = cover.choose(library, wanted, budget)
