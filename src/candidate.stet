@@ -11,10 +11,19 @@ pub data Candidate {
 
 // A set of properties with a bit for each, which is quick to join and compare.
 pub fn mask_of(listed: [Property]) -> u32 {
+  claim every property: Property { has_bit(result, property) == listed.has(property) }
+
   var mask: u32 = 0
-  for property in listed { mask |= u32(1) << Int(property) }
+  for at, property in listed {
+    invariant every any_one: Property { has_bit(mask, any_one) == listed[..at].has(any_one) }
+
+    mask |= u32(1) << Int(property)
+  }
+
   mask
 }
+
+pub spec fn has_bit(mask: u32, property: Property) -> Bool { ((mask >> Int(property)) & 1) == 1 }
 
 // Each of these files is one of the library's, and none comes twice.
 pub spec fn is_drawn_from(files: [Candidate], library: [Candidate]) -> Bool {

@@ -17,6 +17,13 @@ pub fn select(library: [Candidate], wanted: [Property], budget: Size) -> Selecti
 
   claim is_drawn_from(result.files, library)
 
+  // A property is uncovered only if no file that has it would fit in the bytes that are left.
+  claim every property in result.uncovered {
+    every file in library {
+      if file.properties.has(property) { file.bytes > budget - result.total_bytes }
+    }
+  }
+
   // A file that was asked for is left out only if it doesn't fit, or the set has one like it.
   claim every file in library {
     if wanted.is_empty() or any property in wanted { file.properties.has(property) } {
