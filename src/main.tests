@@ -264,6 +264,20 @@ test "a selection's budget counts the bytes that are really downloaded" {
   })
 }
 
+test "a selection has one of two duplicates, and never a deleted file" {
+  with_server(() => {
+    (a, b) = (add_grid(original), add(file_text(matrix_of(reordered)) + "% longer\n"))
+    for id in [a, b] {
+      chosen = select(["wide", "wide"], 1_000)
+      expect chosen.int_at("files.size") == 1 and chosen.text_at("files.0.id") == id
+      expect ann().delete("/matrices/{id}").status() == 204
+    }
+
+    expect select(["wide", "wide"], 1_000).body
+      == `{"files":[],"total_bytes":0,"uncovered":["wide"]}`
+  })
+}
+
 test "a selection that can't be understood is refused" {
   with_server(() => {
     expect select(["pretty"], 100).status() == 400 and select([], -1).status() == 400
