@@ -1,5 +1,6 @@
 // Sends the built server the largest matrix that it accepts, and a reordered copy. It's killed
-// while it compares them, and has to finish the job when it starts again.
+// while it compares them, and has to finish the job when it starts again. Then it gets a file with
+// too many entries, and two that take the longest search that it allows.
 import exec
 import json { Json }
 import settings
@@ -11,7 +12,8 @@ const max_file_bytes = 64 << 20
 const token = "a-token-that-is-only-for-tests"
 
 data Stored is Json { id: Text }
-data Matches is Json { duplicates: List<Stored> }
+data Match { search: Text }
+data Matches is Json { duplicates: List<Match>, possible_matches: List<Match> }
 data Renumbering is Json { rows: List<Int>, columns: List<Int> }
 data Selection is Json { total_bytes: Int, uncovered: List<Text> }
 
@@ -65,13 +67,42 @@ fn check_limit_on_mirrored_entries(api: web.Client) {
   }
 }
 
-fn wait_for_duplicate(api: web.Client, id: Str) {
+fn matches_once_compared(api: web.Client, id: Str) -> Matches {
+  pending = Matches { duplicates: [], possible_matches: [Match { search: "pending" }] }
   for _ in 0..1_200 {
-    if not api.get_json<Matches>("/matrices/{id}/matches").duplicates.is_empty() { return }
+    found = api.get_json<Matches>("/matrices/{id}/matches")
+    if found != pending { return found }
     _ = tasks.sleep(250ms)
   }
 
-  panic("the copy wasn't found to be a duplicate")
+  panic("the comparison didn't end")
+}
+
+// A block for each length, whose rows and columns form a ring.
+fn rings_file(lengths: [Int]) -> Text {
+  side = lengths.sum()
+  var text = "%%MatrixMarket matrix coordinate pattern general\n{side} {side} {2 * side}\n"
+  var first = 1
+  for length in lengths {
+    for at in 0..length {
+      text += "{first + at} {first + at}\n{first + at} {first + (at + 1) % length}\n"
+    }
+
+    first += length
+  }
+
+  text
+}
+
+// Whichever of these is the search's guide, it matches a dozen small rings before anything differs.
+fn check_search_that_gives_up(api: web.Client) {
+  many = List.filled(12, 3)
+  _ = upload(api, rings_file(many + [4, 4] + many))
+  id = upload(api, rings_file(many + [8] + many))
+  if matches_once_compared(api, id)
+      != Matches { duplicates: [], possible_matches: [Match { search: "gave_up" }] } {
+    panic("a search that gave up should leave a possible match")
+  }
 }
 
 fn main() {
@@ -88,7 +119,11 @@ fn main() {
     panic("the file changed")
   }
 
-  wait_for_duplicate(api, first)
+  if matches_once_compared(api, first)
+      != Matches { duplicates: [Match { search: "verified" }], possible_matches: [] } {
+    panic("the copy wasn't found to be a duplicate")
+  }
+
   found =
     api.request("/matrices/{first}/renumberings/{second}", large_reply).parse_json<Renumbering>()
   if found.rows.sorted() != List.filled_by(size, at => at + 1) { panic("a row is lost") }
@@ -103,5 +138,6 @@ fn main() {
   }
 
   check_limit_on_mirrored_entries(api)
+  check_search_that_gives_up(api)
   if exec.stop(server, :term, 30s) is not :exited(0) { panic("the server didn't stop cleanly") }
 }
