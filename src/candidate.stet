@@ -14,12 +14,7 @@ pub fn mask_of(listed: [Property]) -> u32 {
   claim every property: Property { has_bit(result, property) == listed.has(property) }
 
   var mask: u32 = 0
-  for at, property in listed {
-    invariant every any_one: Property { has_bit(mask, any_one) == listed[..at].has(any_one) }
-
-    mask |= u32(1) << Int(property)
-  }
-
+  for property in listed { mask |= u32(1) << Int(property) }
   mask
 }
 

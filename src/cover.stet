@@ -43,6 +43,8 @@ pub fn choose(library: [Candidate], wanted: [Property], budget: Size) -> List<Ca
     invariant every plan in plans { plan.bytes <= budget }
     invariant plans.all_distinct(plan => plan.covered)
     invariant every plan in plans { is_drawn_from(plan.files, tried[..at]) }
+
+    // This is why the best plan ends up with no room for a file that would cover more.
     invariant every earlier in tried[..at] {
       has_tried(plans, offer(earlier, wanted_mask), earlier.bytes, budget)
     }
@@ -68,7 +70,6 @@ pub fn choose(library: [Candidate], wanted: [Property], budget: Size) -> List<Ca
   }
 
   best = plans.min_by(plan => plan.rank()) else panic("the best plan is never dropped")
-  prove every plan in plans { plan.covered.count_ones() <= best.covered.count_ones() }
   prove every file in tried {
     file.bytes > budget - best.bytes or includes(best.covered, offer(file, wanted_mask))
   } by {
@@ -90,7 +91,6 @@ fn worth_trying(library: [Candidate], wanted_mask: u32) -> List<Candidate> {
   var kept = List<Candidate>(), offers: List<u32> = [0]
   by_size = library.sorted_by(file => file.bytes)
   for at, file in by_size {
-    invariant is_drawn_from(kept, by_size[..at])
     invariant every earlier in kept { offers.has(offer(earlier, wanted_mask)) }
     invariant every listed in offers {
       listed == 0 or any earlier in kept { offer(earlier, wanted_mask) == listed }
@@ -102,8 +102,6 @@ fn worth_trying(library: [Candidate], wanted_mask: u32) -> List<Candidate> {
     prove every earlier in kept { earlier.bytes <= file.bytes }
     prove includes(offered, offered)
     if offers.any(earlier => includes(earlier, offered)) { continue }
-    prove not offers.has(offered)
-    prove not kept.has(file)
     offers.push(offered)
     kept.push(file)
   }

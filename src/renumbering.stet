@@ -56,9 +56,7 @@ pub fn verify(
     matrix.neighbors_in_order_ascend(from.entries)
     matrix.neighbors_in_order_ascend(to.entries)
     prove moved.all_distinct(entry => entry.position())
-    prove matrix.is_ascending(moved)
     matrix.positions_line_up(moved, to.entries)
-    prove every at, entry in moved { entry == to.entries[at] }
   }
 
   if moved == to.entries { Renumbering { rows, columns } } else { none }

@@ -136,10 +136,6 @@ fn finest_split(subject: Matrix) -> List<Size> {
 
   var joined = graph.UnionFind()
   for done, entry in subject.entries {
-    invariant every node in 0..subject.rows + subject.columns {
-      0 <= joined.smallest_in_set(node) <= node
-    }
-
     invariant every earlier in subject.entries[..done] {
       joined.smallest_in_set(earlier.row) == joined.smallest_in_set(subject.rows + earlier.column)
     }

@@ -29,12 +29,6 @@ pub fn extras(pool: [Candidate], chosen: [Candidate], budget: Size) -> List<Cand
   // Distances only shrink, so one pass for each finds the files in order, farthest first.
   for required in reverse 0..Property.all.size + 1 {
     invariant left >= 0 and added.sum(extra => extra.bytes) == budget - left
-    invariant added.all_distinct(extra => extra.fingerprint)
-    invariant every extra in added { by_size.has(extra) and not has_match(chosen, extra) }
-    invariant every key: Text {
-      fingerprints.has(key) == any other in chosen + added { other.fingerprint == key }
-    }
-
     invariant every distance in distances { distance.to_nearest >= 0 }
     invariant required > 0
       or every file in by_size { file.bytes > left or fingerprints.has(file.fingerprint) }
@@ -47,7 +41,6 @@ pub fn extras(pool: [Candidate], chosen: [Candidate], budget: Size) -> List<Cand
         fingerprints.has(key) == any other in chosen + added { other.fingerprint == key }
       }
 
-      invariant every distance in distances { distance.to_nearest >= 0 }
       invariant required > 0
         or every seen in by_size[..at] { seen.bytes > left or fingerprints.has(seen.fingerprint) }
 

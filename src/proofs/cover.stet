@@ -113,17 +113,6 @@ proof fn reaching_carries_over(
   require extends(before, after, added, added_bytes, budget), reaches(before, covered, bytes)
   claim reaches(after, covered, bytes)
   claim if bytes + added_bytes <= budget { reaches(after, covered | added, bytes + added_bytes) }
-
-  if before.first_where(plan => includes(plan.covered, covered) and plan.bytes <= bytes)
-      is some(found) {
-    prove every plan in after {
-      if includes(plan.covered, found.covered) { includes(plan.covered, covered) }
-    }
-
-    prove every plan in after {
-      if includes(plan.covered, found.covered | added) { includes(plan.covered, covered | added) }
-    }
-  }
 }
 
 proof fn dropping_keeps_tries(

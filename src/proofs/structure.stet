@@ -49,7 +49,5 @@ proof fn empty_nodes_are_alone(subject: Matrix, parts: [Int], node: Int) {
   if every entry in subject.entries { entry.row != node and subject.rows + entry.column != node } {
     apart = range_list(0, parts.size).map(other => Int(other == node))
     prove is_split(subject.entries, subject.rows, apart)
-    prove every at, part in parts { apart.get(at) == apart.get(part) }
-    prove every entry in subject.entries { parts[entry.row] != parts[node] }
   }
 }
