@@ -2,10 +2,13 @@
 //
 // What must never happen, and what stops it:
 // - A stored file changes. Its id is its SHA-256, and `State.rules` refuses any edit to its row.
-// - Two different matrices are called duplicates. `State.rules` asks for a Renumbering, and only
-//   `renumbering.verify`, which is proved, can make one.
-// - A set goes over its budget, or hides a property that it lacks. `selection.select` is proved not
-//   to.
+// - A matrix is described wrongly. Its symmetry, bandwidth and blocks are proved in structure.stet.
+// - Two different matrices are called duplicates. `State.rules` asks for an Evidence that names the
+//   pair, and that only comes from `renumbering.verify`, which is proved, on the pair's matrices.
+// - A possible match goes unlisted, or a deleted file leaves rows behind. Every change is proved to
+//   keep `State.is_valid`, and to keep a file and its matrix together.
+// - A set goes over its budget, or hides a property that it lacks. `select_from` is proved not to.
+// - A stranger reads the library. `add_routes` is proved to add no public route but /healthz.
 
 import cores
 import settings

@@ -94,7 +94,7 @@ fn rings_file(lengths: [Int]) -> Text {
   text
 }
 
-// Whichever of these is the search's guide, it matches a dozen small rings before anything differs.
+// These aren't duplicates, and the search uses up its steps on ways to match the small rings.
 fn check_search_that_gives_up(api: web.Client) {
   many = List.filled(12, 3)
   _ = upload(api, rings_file(many + [4, 4] + many))
