@@ -383,6 +383,49 @@ test "a file that's deleted and uploaded at the same time is whole if it's there
   })
 }
 
+// The server as it ships, unless it's started with an argument. Then the disk tables can't be read
+// at any key that contains that text.
+fn main_with_bad_reads() -> u8 {
+  {
+    [unreadable] = Env.args() else return main()
+    maintainers = config.tokens_from_env("MAINTAINER_TOKENS")
+    var opened = saved_state_disk.open(database, store_options)
+    opened.fail_reads("{unreadable}")
+    with saved_state.Store = edit opened {
+      http.serve(
+        "127.0.0.1",
+        scenarios.port,
+        http.Config {},
+        request => auth.by_token(request.bearer(), maintainers),
+        http.coded_errors,
+        add_routes,
+        store: database.upkeep(),
+      )
+    }
+  } catch _ {
+    return 1
+  }
+
+  0
+}
+
+fn with_bad_reads(scene: fn()) {
+  scenarios.run(main_with_bad_reads, settings: ["MAINTAINER_TOKENS=ann:{token}"], scene)
+}
+
+// A file may have 199 of them, of 16 MB each, and that's more than one change has time to read.
+test "a deletion doesn't wait to read the file's renumberings" {
+  with_bad_reads(() => {
+    (a, b) = (add_grid(original), add_grid(reordered))
+    wait(1s)
+    start([b])
+    expect ann().get("/matrices/{a}/renumberings/{b}").status() == 503
+    expect ann().delete("/matrices/{a}").status() == 204
+    expect matches_of(b).body == `{"duplicates":[],"possible_matches":[]}`
+    expect ann().get("/matrices/{a}/renumberings/{b}").status() == 404
+  })
+}
+
 fn set_up_library(_name: Str) -> Customer {
   (a, b) = (add_grid(original), add_grid(reordered))
   wait(1s)
