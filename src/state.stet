@@ -99,6 +99,12 @@ pub State is saved_state.Stored {
       tx.keeps_rule("each file has its own matrix, and no other is kept", are_together)
     proved require kept_together
 
+    // Each may be 16 MB, and is read to be removed, while every other writer waits.
+    tx.guard_rule(
+      "a change adds or removes at most one renumbering",
+      (renumberings.size() - before.renumberings.size()).abs() <= 1,
+    )
+
     have_evidence = verdicts.all_changes(before.verdicts, (pair, _, verdict) => {
       if verdict != :verified { return not renumberings.has(pair) }
       renumberings.read(pair, evidence => evidence.pair == pair) else false

@@ -79,3 +79,11 @@ test "a renumbering comes and goes only with its verdict" {
   expect rule == refusal(state => state.renumberings.put(verified, evidence_in(state, pending)))
   expect rule == refusal(state => state.renumberings.put(pending, evidence_in(state, pending)))
 }
+
+test "a change adds or removes at most one renumbering" {
+  expect "a change adds or removes at most one renumbering" == refusal(state => {
+    for pair in [pair_for(a, c), pair_for(b, c)] {
+      mark_duplicates(edit state, pair, evidence_in(state, pair))
+    }
+  })
+}
