@@ -133,9 +133,10 @@ fn download(_: SignedIn<Text>, edit out: http.Stream, request: Request, id: Str)
 }
 
 fn delete(caller: SignedIn<Text>, request: Request, id: Str) -> Response {
-  database.write(request, caller, (state, _) => {
+  database.write(request, caller, (state, tx) => {
     if not state.files.has(id) { fail error.not_found() }
-    matches.forget(edit state, id)
+    tx.allow_when_full()  // It adds rows to `discards`, but only to free far more.
+    matches.forget(edit state, id, tx.now)
     state.matrices.remove(id)
     state.files.remove(id)
     http.empty(204)

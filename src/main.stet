@@ -38,6 +38,7 @@ fn add_routes(edit router: http.Router<Text>) {
   match_routes.add_routes(edit router)
   selection_routes.add_routes(edit router)
   router.background(() => matches.run_comparisons())
+  router.background(() => matches.run_discards())
   router.health("/healthz", () => true)
 }
 

@@ -6,6 +6,7 @@ import tasks
 import server/access_test { Customer }
 import server/request_search
 import server/scenarios { Reply, TestClient, anonymous, as_user, kill, power_loss, start, wait }
+import server/store
 import server/two_worlds
 import ./grids { file_text, matrix_of, rings }
 
@@ -383,14 +384,15 @@ test "a file that's deleted and uploaded at the same time is whole if it's there
   })
 }
 
-// The server as it ships, unless it's started with an argument. Then the disk tables can't be read
-// at any key that contains that text.
+// The server as it ships, unless UNREADABLE has some text. Then the disk tables can't be read at
+// any key that contains it.
 fn main_with_bad_reads() -> u8 {
   {
-    [unreadable] = Env.args() else return main()
+    unreadable = Env.get("UNREADABLE") else ""
+    if unreadable.is_empty() { return main() }
     maintainers = config.tokens_from_env("MAINTAINER_TOKENS")
     var opened = saved_state_disk.open(database, store_options)
-    opened.fail_reads("{unreadable}")
+    opened.fail_reads(unreadable)
     with saved_state.Store = edit opened {
       http.serve(
         "127.0.0.1",
@@ -413,16 +415,49 @@ fn with_bad_reads(scene: fn()) {
   scenarios.run(main_with_bad_reads, settings: ["MAINTAINER_TOKENS=ann:{token}"], scene)
 }
 
+fn stop_and_count_renumberings() -> Int {
+  scenarios.send_sigterm()
+  with saved_state.Store = saved_state_disk.open_in(database, "data", store_options) {
+    store.read_state(database.state(), state => state.renumberings.size())
+  }
+}
+
 // A file may have 199 of them, of 16 MB each, and that's more than one change has time to read.
 test "a deletion doesn't wait to read the file's renumberings" {
   with_bad_reads(() => {
     (a, b) = (add_grid(original), add_grid(reordered))
     wait(1s)
-    start([b])
+    start(["UNREADABLE={b}"])
     expect ann().get("/matrices/{a}/renumberings/{b}").status() == 503
     expect ann().delete("/matrices/{a}").status() == 204
     expect matches_of(b).body == `{"duplicates":[],"possible_matches":[]}`
     expect ann().get("/matrices/{a}/renumberings/{b}").status() == 404
+
+    expect stop_and_count_renumberings() == 1
+    start(["UNREADABLE="])
+    wait(1m)
+    expect stop_and_count_renumberings() == 0
+  })
+}
+
+test "a file's renumberings are all removed soon after it, and it can come back meanwhile" {
+  set_time_limit(120s)
+  with_server(() => {
+    ids = [original, reordered, "0 0 3; 1 2 0"].map(cells => add_grid(cells))
+    wait(1s)
+    simulate(only: [], () => {
+      expect ann().delete("/matrices/{ids[0]}").status() == 204
+      _ = add_grid(original)
+      wait(1s)
+    })
+
+    for other in ids[1..] {
+      expect ann().get("/matrices/{ids[0]}/renumberings/{other}").status() == 200
+    }
+
+    expect ann().delete("/matrices/{ids[0]}").status() == 204
+    wait(1s)
+    expect stop_and_count_renumberings() == 1
   })
 }
 

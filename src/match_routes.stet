@@ -3,9 +3,10 @@ import error
 import json { Json }
 import server/http { Request, SignedIn }
 import server/verbs { Verbs }
+import ./evidence { Evidence }
 import ./matches
 import ./renumbering
-import ./state { database, FileId, State, Verdict, pair_of }
+import ./state { database, FileId, Pair, State, Verdict, pair_of }
 
 pub fn add_routes(edit router: http.Router<Text>) {
   router.read("GET /matrices/:id/matches", list)
@@ -56,12 +57,21 @@ data Numbering is Json { rows: List<u32>, columns: List<u32> }
 
 fn show_renumbering(_: SignedIn<Text>, request: Request, id: Str, other: Str) -> Numbering {
   pair = pair_of(id, other)
-  stored = database.read(request, state => error.found(state.renumberings.get(pair))).renumbering
+  stored = database.read(request, state => error.found(evidence_for(state, pair))).renumbering
   is_reversed = id != pair.0
   Numbering {
     rows: as_shown(stored.rows, is_reversed),
     columns: as_shown(stored.columns, is_reversed),
   }
+}
+
+fn evidence_for(state: State, pair: Pair) -> Evidence? {
+  // A deleted file's renumberings are stored for a little longer, but are never shown.
+  claim if state.is_valid() {
+    (result is not none) == (state.verdicts.row(pair) == :verified)
+  }
+
+  if state.verdicts.get(pair) == :verified { state.renumberings.get(pair) } else { none }
 }
 
 fn as_shown(numbers: [u32], is_reversed: Bool) -> List<u32> {

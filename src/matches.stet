@@ -79,8 +79,9 @@ pub fn schedule(edit state: State, edit tx: Tx, id: Str) {
   }
 }
 
-// Call this in the change that removes the file, while it's still in.
-pub fn forget(edit state: State, id: Str) {
+// Call this in the change that removes the file, while it's still in. Its renumberings may add up
+// to gigabytes, so they're left to `run_discards`.
+pub fn forget(edit state: State, id: Str, now: Moment) {
   claim every pair: Pair {
     is_forgotten_if(is_match_of(old state, pair, id), old state, state, pair)
   }
@@ -91,18 +92,27 @@ pub fn forget(edit state: State, id: Str) {
       is_forgotten_if(is_pair_with(pair, id, others[..done]), old state, state, pair)
     }
 
-    state.verdicts.remove(pair_of(id, other))
-    state.renumberings.remove(pair_of(id, other))
+    pair = pair_of(id, other)
+    if state.verdicts.get(pair) == :verified { state.discards.put(pair, now) }
+    state.verdicts.remove(pair)
   }
 }
 
 spec fn is_forgotten_if(should_be: Bool, before: State, after: State, pair: Pair) -> Bool {
-  if should_be {
-    after.verdicts.row(pair) is none and after.renumberings.row(pair) is none
-  } else {
-    after.verdicts.row(pair) == before.verdicts.row(pair)
-      and identical(after.renumberings.row(pair), before.renumberings.row(pair))
-  }
+  after.verdicts.row(pair) == (if should_be { none } else { before.verdicts.row(pair) })
+    and (after.discards.row(pair) is not none)
+      == (before.discards.row(pair) is not none
+        or (should_be and before.verdicts.row(pair) == :verified))
+}
+
+pub fn run_discards() {
+  jobs.when_due(database, state => state.discards.times(it => it.due), discard)
+}
+
+fn discard(edit state: State, edit _tx: Tx, pair: Pair) {
+  if not state.discards.has(pair) { panic("a row that's due is there") }
+  state.renumberings.remove(pair)
+  state.discards.remove(pair)
 }
 
 pub fn run_comparisons() {
@@ -133,6 +143,7 @@ fn save(edit state: State, edit _tx: Tx, compared: Comparison, result: Finding?)
 
   match finding {
     :found(checked) => {
+      state.discards.remove(pair)  // A file that came back may still have its old renumbering.
       state.renumberings.put(pair, checked)
       state.verdicts.put(pair, :verified)
     }

@@ -29,6 +29,26 @@ test "a pair's second job doesn't undo its first" {
   }
 }
 
+test "a file that comes back keeps its new renumbering, whenever the old one is discarded" {
+  var state = State {}, tx = saved_state.fake_tx("ann", Moment.epoch())
+  for cells in ["1 2", "2 1"] { add_file(edit state, cells) }
+  (id, pair) = (id_of("2 1"), pair_for("1 2", "2 1"))
+  (comparison, checked) = (Comparison { from: pair.0, to: pair.1 }, evidence_in(state, pair))
+  schedule(edit state, edit tx, id)
+  save(edit state, edit tx, comparison, :found(checked))
+
+  forget(edit state, id, tx.now)
+  schedule(edit state, edit tx, id)
+  expect state.discards.has(pair)
+  if each(true, false) {
+    discard(edit state, edit tx, pair)
+    expect not state.renumberings.has(pair)
+  }
+
+  save(edit state, edit tx, comparison, :found(checked))
+  expect state.renumberings.has(pair) and not state.discards.has(pair)
+}
+
 test "200 files may share a fingerprint, and no more" {
   var state = State {}, tx = saved_state.fake_tx("ann", Moment.epoch())
   for number in 1..=200 { add(edit state, "{number}") }

@@ -37,6 +37,12 @@ pub fn pair_of(a: Str, b: Str) -> Pair {
 // How the search for a renumbering ended. Only `verified` makes two files duplicates.
 pub type Verdict = pending | verified | none_found | gave_up
 
+pub data DiscardIndexes { due: store.Due }
+
+DiscardIndexes is store.Indexes<Pair, Moment> {
+  fn add_keys(edit self, _pair: Pair, discarded_at: Moment) { @due.add(discarded_at) }
+}
+
 pub type State {
   pub files: store.Table<FileId, StoredFile, store.InMemory, FileIndexes> = store.Table(),
 
@@ -46,8 +52,11 @@ pub type State {
   // A row for every two files that share a fingerprint.
   pub verdicts: store.Table<Pair, Verdict> = store.Table(),
 
-  // A row for each pair that's `verified`.
+  // A row for each pair that's `verified`, or is in `discards`.
   pub renumberings: store.Table<Pair, Evidence, store.OnDisk> = store.Table(),
+
+  // The pairs that have lost a file, and whose renumberings are waiting to be removed.
+  pub discards: store.Table<Pair, Moment, store.InMemory, DiscardIndexes> = store.Table(),
 }
 
 pub State is store.Tables
@@ -64,7 +73,11 @@ pub spec fn State.are_alike(self, a: Str, b: Str) -> Bool {
 pub spec fn State.is_valid(self) -> Bool {
   every pair: Pair {
     (@verdicts.row(pair) is not none) == (pair.0 < pair.1 and @are_alike(pair.0, pair.1))
-      and (@verdicts.row(pair) == :verified) == (@renumberings.row(pair) is not none)
+      and if @verdicts.row(pair) == :verified {
+        @renumberings.row(pair) is not none and @discards.row(pair) is none
+      } else {
+        (@renumberings.row(pair) is not none) == (@discards.row(pair) is not none)
+      }
   }
 }
 
@@ -78,7 +91,7 @@ pub State is saved_state.Stored {
 
   fn rules(before: State, after: State, edit tx: Tx) {
     // A new table won't compile until it's listed here.
-    State { files, matrices, verdicts, renumberings } = after
+    State { files, matrices, verdicts, renumberings, discards } = after
 
     are_intact = files.all_changes(before.files, (id, old_file, new_file) => {
       file = new_file else return true
@@ -105,21 +118,22 @@ pub State is saved_state.Stored {
       (renumberings.size() - before.renumberings.size()).abs() <= 1,
     )
 
-    have_evidence = verdicts.all_changes(before.verdicts, (pair, _, verdict) => {
-      if verdict != :verified { return not renumberings.has(pair) }
+    have_evidence = verdicts.all_changes(before.verdicts, (pair, old_verdict, verdict) => {
+      if verdict != :verified { return old_verdict != :verified or discards.has(pair) }
       renumberings.read(pair, evidence => evidence.pair == pair) else false
     })
 
     tx.guard_rule(
-      "duplicates, and no others, have a renumbering that was checked on them",
+      "duplicates have a renumbering that was checked on them, until it's discarded",
       have_evidence,
     )
 
-    follow_verdicts = renumberings.all_changes(before.renumberings, (pair, _, _) => {
-      (verdicts.get(pair) == :verified) != (before.verdicts.get(pair) == :verified)
+    follow_verdicts = renumberings.all_changes(before.renumberings, (pair, _, row) => {
+      before.verdicts.get(pair) != :verified
+        and (verdicts.get(pair) == :verified) == (row is not none)
     })
 
-    tx.guard_rule("a renumbering comes and goes only with its verdict", follow_verdicts)
+    tx.guard_rule("a renumbering comes with its verdict, and goes only after it", follow_verdicts)
 
     if not tx.skips_proof {
       proved require if before.is_valid() { after.is_valid() and follow_verdicts }

@@ -60,8 +60,8 @@ fn mark_duplicates(edit state: State, pair: Pair, take checked: Evidence) {
   state.renumberings.put(pair, checked)
 }
 
-test "duplicates, and no others, have a renumbering that was checked on them" {
-  rule = "duplicates, and no others, have a renumbering that was checked on them"
+test "duplicates have a renumbering that was checked on them, until it's discarded" {
+  rule = "duplicates have a renumbering that was checked on them, until it's discarded"
   pair = pair_for(a, c)
   expect refusal(state => mark_duplicates(edit state, pair, evidence_in(state, pair))) is none
   expect refusal(state => state.verdicts.put(pair, :gave_up)) is none
@@ -72,8 +72,8 @@ test "duplicates, and no others, have a renumbering that was checked on them" {
   }
 }
 
-test "a renumbering comes and goes only with its verdict" {
-  rule = "a renumbering comes and goes only with its verdict"
+test "a renumbering comes with its verdict, and goes only after it" {
+  rule = "a renumbering comes with its verdict, and goes only after it"
   (verified, pending) = (pair_for(a, b), pair_for(a, c))
   expect rule == refusal(state => state.renumberings.remove(verified))
   expect rule == refusal(state => state.renumberings.put(verified, evidence_in(state, pending)))
