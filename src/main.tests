@@ -461,6 +461,19 @@ test "a file's renumberings are all removed soon after it, and it can come back 
   })
 }
 
+test "a comparison that fails for days is finished once it can be" {
+  with_bad_reads(() => {
+    a = add_grid(original)
+    start(["UNREADABLE={a}"])
+    b = add_grid(reordered)
+    wait(100h)
+    expect matches_of(a).text_at("possible_matches.0.search") == "pending"
+    start(["UNREADABLE="])
+    wait(1h)
+    expect matches_of(a).text_at("duplicates.0.id") == b
+  })
+}
+
 fn set_up_library(_name: Str) -> Customer {
   (a, b) = (add_grid(original), add_grid(reordered))
   wait(1s)
