@@ -29,6 +29,7 @@
 - A symmetric, skew-symmetric or Hermitian file may list an entry on either side of the diagonal.
   Its diagonal has to agree with its symmetry.
 - Bytes that are uploaded again keep their first name and uploader. Names needn't be unique.
+- A comparison that fails, as for lack of memory, stays `pending` and is tried until it works.
 - Any maintainer may delete any file, and its matches go with it.
 - Files that share a fingerprint are selected together only to cover requested properties, and
   never for variety.

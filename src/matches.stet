@@ -119,6 +119,7 @@ pub fn run_comparisons() {
   // One at a time, since comparing two of the largest matrices takes hundreds of megabytes.
   options = jobs.Options {
     max_concurrent: 1,
+    give_up: :not_ever,  // Nothing else would end a pair's `pending`.
     try_timeout: 10m,
     limits: tasks.Limits { cpu: :total(5m) },
   }
