@@ -474,6 +474,21 @@ test "a comparison that fails for days is finished once it can be" {
   })
 }
 
+fn bytes_on_disk() -> Int {
+  scenarios.main_host().edit_disk(disk => disk.files.map((_, contents) => contents.size).sum())
+}
+
+test "tiny files with many empty rows take little disk to compare" {
+  with_server(() => {
+    a = add("{banner}\n50000 50000 1\n1 1 1\n")
+    before = bytes_on_disk()
+    _ = add("{banner}\n50000 50000 1\n2 3 1\n")
+    wait(1s)
+    expect matches_of(a).int_at("duplicates.size") == 1
+    expect bytes_on_disk() - before < 10_000
+  })
+}
+
 fn set_up_library(_name: Str) -> Customer {
   (a, b) = (add_grid(original), add_grid(reordered))
   wait(1s)
