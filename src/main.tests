@@ -1,6 +1,7 @@
 // These tests run the real server on a simulated network, disk and clock.
 import codec
 import json { Json }
+import random
 import sha256
 import tasks
 import server/access_test { Customer }
@@ -8,7 +9,9 @@ import server/request_search
 import server/scenarios { Reply, TestClient, anonymous, as_user, kill, power_loss, start, wait }
 import server/store
 import server/two_worlds
-import ./grids { file_text, matrix_of, rings }
+import ./grids { file_text, matrix_of, rings, shuffled }
+import ./matrix { Entry, Matrix }
+import ./renumbering
 
 with scenarios
 
@@ -474,8 +477,11 @@ test "a comparison that fails for days is finished once it can be" {
   })
 }
 
+// This leaves out zeros, since the store's files grow ahead of what's written to them.
 fn bytes_on_disk() -> Int {
-  scenarios.main_host().edit_disk(disk => disk.files.map((_, contents) => contents.size).sum())
+  scenarios.main_host().edit_disk(disk => {
+    disk.files.map((_, contents) => contents.count(byte => byte != 0)).sum()
+  })
 }
 
 test "tiny files with many empty rows take little disk to compare" {
@@ -486,6 +492,45 @@ test "tiny files with many empty rows take little disk to compare" {
     wait(1s)
     expect matches_of(a).int_at("duplicates.size") == 1
     expect bytes_on_disk() - before < 10_000
+  })
+}
+
+// Up to 20 entries, among the first few rows and columns of up to 20,000.
+fn mostly_empty(edit rng: random.Rng) -> Matrix {
+  (rows, columns) = (1 + rng.below(20_000), 1 + rng.below(20_000))
+  positions = Set.of(
+    List.filled_by(1 + rng.below(20), _ => (rng.below(min(rows, 12)), rng.below(min(columns, 12))))
+  )
+
+  entries =
+    positions.map(((i, j)) => Entry { row: u32(i), column: u32(j), value: matrix.Value(1.0) })
+  Matrix(rows, columns, entries) catch _ { panic("a set repeats nothing") }
+}
+
+data Numbering is Json { rows: List<u32>, columns: List<u32> }
+
+fn expect_renumbering(from: Matrix, to: Matrix) {
+  reply = ann().get("/matrices/{add(file_text(from))}/renumberings/{add(file_text(to))}")
+  shown = json.decode<Numbering>(reply.body)
+  expect renumbering.verify(from, to, shown.rows.map(n => n - 1), shown.columns.map(n => n - 1))
+    is not none
+}
+
+test "the disk that a duplicate takes depends on its entries, and not on its shape" (seed: u64) {
+  set_time_limit(120s)
+  var rng = random.new(seed)
+  first = mostly_empty(edit rng)
+  second = shuffled(edit rng, first)
+  if second == first { return }
+
+  with_server(() => {
+    _ = add(file_text(first))
+    before = bytes_on_disk()
+    _ = add(file_text(second))
+    wait(1s)
+    expect bytes_on_disk() - before < 10_000
+    expect_renumbering(first, second)
+    expect_renumbering(second, first)
   })
 }
 
