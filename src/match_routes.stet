@@ -57,11 +57,11 @@ data Numbering is Json { rows: List<u32>, columns: List<u32> }
 
 fn show_renumbering(_: SignedIn<Text>, request: Request, id: Str, other: Str) -> Numbering {
   pair = pair_of(id, other)
-  stored = database.read(request, state => error.found(evidence_for(state, pair))).renumbering
+  stored = database.read(request, state => error.found(evidence_for(state, pair)))
   is_reversed = id != pair.0
   Numbering {
-    rows: as_shown(stored.rows, is_reversed),
-    columns: as_shown(stored.columns, is_reversed),
+    rows: as_shown(stored.rows.unpack(), is_reversed),
+    columns: as_shown(stored.columns.unpack(), is_reversed),
   }
 }
 
