@@ -6,6 +6,8 @@ import ./structure { Structure }
 pub data Analysis { field: Field, structure: Structure, fingerprint: Text }
 
 pub fn analyze(file: MatrixFile) -> Analysis {
+  claim result.structure == structure.describe(file.matrix)
+
   Analysis {
     field: file.field,
     structure: structure.describe(file.matrix),

@@ -26,6 +26,14 @@ fn matches_in(state: State, id: Str) -> Matches? {
     every shown in found.duplicates { state.verdicts.row(pair_of(id, shown.id)) == :verified }
   }
 
+  claim if result is some(found) {
+    every shown in found.possible_matches {
+      state.are_alike(id, shown.id)
+        and shown.search is not :verified
+        and state.verdicts.row(pair_of(id, shown.id)) == shown.search
+    }
+  }
+
   // Every file with this fingerprint is listed, and is a duplicate if it has been verified.
   claim if result is some(found) {
     every other: Text {

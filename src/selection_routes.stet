@@ -42,6 +42,16 @@ fn select_from(state: State, wanted: Wanted) -> Selection {
     }
   }
 
+  // A file that was asked for is left out only if it doesn't fit, or the set has one like it.
+  claim every id: Text {
+    if state.files.row(id) is some(stored)
+        and stored.contents.blob.size <= wanted.budget_bytes - result.total_bytes
+        and (wanted.properties.is_empty()
+          or any property in wanted.properties { properties.of(stored.analysis).has(property) }) {
+      any file in result.files { file.fingerprint == stored.analysis.fingerprint }
+    }
+  }
+
   selection.select(candidates(state), Set.of(wanted.properties).keys(), wanted.budget_bytes)
 }
 
@@ -61,7 +71,9 @@ fn candidates(state: State) -> List<Candidate> {
 }
 
 spec fn stands_for(file: Candidate, stored: StoredFile) -> Bool {
-  file.bytes == stored.contents.blob.size and file.properties == properties.of(stored.analysis)
+  file.bytes == stored.contents.blob.size
+    and file.properties == properties.of(stored.analysis)
+    and file.fingerprint == stored.analysis.fingerprint
 }
 
 fn candidate_for(id: Str, file: StoredFile) -> Candidate {
