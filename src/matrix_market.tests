@@ -13,6 +13,28 @@ test "order, spelling, comments and explicit zeros don't change the matrix" {
     == expected
 }
 
+test "a file in the usual layout is read" {
+  text = """
+    %%MatrixMarket matrix coordinate real general
+    %=================================================================================
+    %
+    % A sparse 5 x 5 matrix with 8 nonzeros. Indices are 1-based.
+    %
+    %=================================================================================
+      5  5  8
+        1     1   1.000e+00
+        2     2   1.050e+01
+        3     3   1.500e-02
+        1     4   6.000e+00
+        4     2   2.505e+02
+        4     4  -2.800e+02
+        4     5   3.332e+01
+        5     5   1.200e+01
+    """
+  expect parse(text).matrix
+    == matrix_of("1 0 0 6 0; 0 10.5 0 0 0; 0 0 0.015 0 0; 0 250.5 0 -280 33.32; 0 0 0 0 12")
+}
+
 test "each kind of value is read" {
   expect read_file("pattern general", "1 2 1;1 2") == matrix_of("0 1")
   expect read_file("integer general", "1 1 1;1 1 -9007199254740992")
@@ -21,12 +43,14 @@ test "each kind of value is read" {
   expect read_file("real general", "1 1 1;1 1 -Inf") == sparse([[Value(-F64.infinity())]])
   expect read_file("real general", "1 1 1;1 1 nan") == read_file("real general", "1 1 1;1 1 -NaN")
   expect read_file("real general", "0 0 0").entries.is_empty()
+  expect read_file("real general", "1 1 1;1 1 1e-999").entries.is_empty()
 }
 
 test "half a matrix is mirrored" {
   expect read_file("real symmetric", "2 2 2;1 1 5;2 1 3") == matrix_of("5 3; 3 0")
   expect read_file("real symmetric", "2 2 1;1 2 3") == matrix_of("0 3; 3 0")
   expect read_file("real skew-symmetric", "2 2 1;2 1 3") == matrix_of("0 -3; 3 0")
+  expect read_file("pattern skew-symmetric", "2 2 1;2 1") == matrix_of("0 -1; 1 0")
   expect read_file("complex hermitian", "2 2 2;1 1 5 0;2 1 3 4")
     == sparse([[Value(5.0), Value(3.0, -4.0)], [Value(3.0, 4.0), Value(0.0)]])
 }
