@@ -7,6 +7,7 @@
 //   pair, and that only comes from `renumbering.verify`, which is proved, on the pair's matrices.
 // - A possible match goes unlisted, or a deleted file leaves rows behind. Every change is proved to
 //   keep `State.is_valid`, and to keep a file and its matrix together.
+// - A file has too many duplicates to be deleted. `State.rules` allows one renumbering a change.
 // - A set goes over its budget, or hides a property that it lacks. `select_from` is proved not to.
 // - A stranger reads the library. `add_routes` is proved to add no public route but /healthz.
 
