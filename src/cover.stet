@@ -40,6 +40,7 @@ pub fn choose(library: [Candidate], wanted: [Property], budget: Size) -> List<Ca
   var plans: List<Plan> = [Plan {}]
   tried = worth_trying(library, wanted_mask)
   for at, file in tried {
+    // Every plan is one that could be returned, and there's one at most for each combination.
     invariant every plan in plans { plan.bytes <= budget }
     invariant plans.all_distinct(plan => plan.covered)
     invariant every plan in plans { is_drawn_from(plan.files, tried[..at]) }

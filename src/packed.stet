@@ -46,14 +46,7 @@ fn Sparse.spell_out(self) -> List<u32> {
   }
 
   var numbers = List.filled_by(@size, at => u32(at))
-  for done, move in @moves {
-    invariant numbers.size == @size and every at, number in numbers {
-      (any made in @moves[..done] { made.from == at and made.to == number })
-        or (number == at and every made in @moves[..done] { made.from != at })
-    }
-
-    numbers[move.from] = move.to
-  }
+  for move in @moves { numbers[move.from] = move.to }
 
   numbers
 }

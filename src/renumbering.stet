@@ -53,6 +53,7 @@ pub fn verify(
 
   moved.sort_by_int(entry => entry.position())
   prove if renumbers(from, to, rows, columns) { moved == to.entries } by {
+    // Both lists ascend and have the same positions, so they agree place by place.
     matrix.neighbors_in_order_ascend(from.entries)
     matrix.neighbors_in_order_ascend(to.entries)
     prove moved.all_distinct(entry => entry.position())
