@@ -6,7 +6,7 @@
 - **What if the search tries everything and finds no renumbering?** SPEC.md says that such matrices
   "remain possible matches", so they do, and the reply says how the search ended.
 - **May the search give up on a true copy?** Taken as yes, and it stays a possible match. That
-  happens with many blocks that look alike from every row, as in a pattern of 100 different 8 × 8
+  happens with many blocks that look alike from every row, as in a pattern of 100 random 8 × 8
   blocks with three ones in each row and column. Matching block by block would find those.
 - **Should every pair of duplicates keep a renumbering?** Taken as yes, so that it's quick to show.
   But 200 orderings of one of the largest matrices then take 300 GB and days of comparing. It could
