@@ -20,6 +20,11 @@ pub fn mask_of(listed: [Property]) -> u32 {
 
 pub spec fn has_bit(mask: u32, property: Property) -> Bool { ((mask >> Int(property)) & 1) == 1 }
 
+pub fn includes(mask: u32, part: u32) -> Bool { (part & ~mask) == 0 }
+
+// Whether the file has every property of the mask.
+pub fn Candidate.has_all(self, mask: u32) -> Bool { includes(mask_of(@properties), mask) }
+
 // Each of these files is one of the library's, and none comes twice.
 pub spec fn is_drawn_from(files: [Candidate], library: [Candidate]) -> Bool {
   files.all_distinct(file => file) and every file in files { library.has(file) }

@@ -1,105 +1,110 @@
-// Chooses files that between them have as many of the wanted properties as the budget allows, in as
-// few bytes as possible.
+// Chooses files that between them cover as many of the wanted items as the budget allows, in as few
+// bytes as possible. An item is given as the mask of its properties.
 part proofs/cover
 
-import ./candidate { Candidate, has_bit, is_drawn_from, mask_of }
-import ./properties { Property }
+import ./candidate { Candidate, includes, is_drawn_from, mask_of }
 
-// There's one plan for each combination of the wanted properties, so the answer is the best one for
-// up to 12 of them. With more, only the most promising plans are kept.
+// There's one plan for each combination of the wanted items, so the answer is the best one for up
+// to 12 of them. With more, only the most promising plans are kept.
 const max_plans = 1 << 12
 
+// `covered` has a bit for each position in the list of wanted items.
 type Plan { files: List<Candidate> = [], covered: u32 = 0, bytes: Size = 0 }
   claim @bytes == @files.sum(file => file.bytes)
-  claim every property: Property {
-    if has_bit(@covered, property) {
-      any file in @files { file.properties.has(property) }
-    }
-  }
 
 // Lower is better.
 fn Plan.rank(self) -> (Int, Int) { (-@covered.count_ones(), @bytes) }
 
-// The wanted properties that a file has.
-fn offer(file: Candidate, wanted_mask: u32) -> u32 { mask_of(file.properties) & wanted_mask }
+// The wanted items that a file covers.
+fn offer(file: Candidate, wanted: [u32]) -> u32 {
+  require wanted.size <= 32
+  claim every at, item in wanted { has_position(result, at) == file.has_all(item) }
 
-fn includes(mask: u32, part: u32) -> Bool { (part & ~mask) == 0 }
+  mask = mask_of(file.properties)
+  var offered: u32 = 0
+  for at, item in wanted {
+    if includes(mask, item) { offered |= u32(1) << at }
+  }
 
-pub fn choose(library: [Candidate], wanted: [Property], budget: Size) -> List<Candidate> {
+  offered
+}
+
+pub fn choose(library: [Candidate], wanted: [u32], budget: Size) -> List<Candidate> {
+  require wanted.size <= 32
   claim result.sum(file => file.bytes) <= budget
   claim is_drawn_from(result, library)
 
-  // However many properties are wanted, one is missed only if no file that has it would still fit.
-  claim every property in wanted {
-    (any file in result { file.properties.has(property) }) or every file in library {
-      if file.properties.has(property) { file.bytes > budget - result.sum(chosen => chosen.bytes) }
+  // However many items are wanted, one is missed only if no file that covers it would still fit.
+  claim every item in wanted {
+    (any file in result { file.has_all(item) }) or every file in library {
+      if file.has_all(item) { file.bytes > budget - result.sum(chosen => chosen.bytes) }
     }
   }
 
-  wanted_mask = mask_of(wanted)
   var plans: List<Plan> = [Plan {}]
-  tried = worth_trying(library, wanted_mask)
+  tried = worth_trying(library, wanted)
   for at, file in tried {
     // Every plan is one that could be returned, and there's one at most for each combination.
     invariant every plan in plans { plan.bytes <= budget }
     invariant plans.all_distinct(plan => plan.covered)
     invariant every plan in plans { is_drawn_from(plan.files, tried[..at]) }
+    invariant every plan in plans { really_covers(plan, wanted) }
 
     // This is why the best plan ends up with no room for a file that would cover more.
     invariant every earlier in tried[..at] {
-      has_tried(plans, offer(earlier, wanted_mask), earlier.bytes, budget)
+      has_tried(plans, offer(earlier, wanted), earlier.bytes, budget)
     }
 
     spec before = plans
-    add_plans_with(edit plans, file, offer(file, wanted_mask), budget)
+    add_plans_with(edit plans, file, offer(file, wanted), budget)
     spec extended = plans
     keep_most_promising(edit plans)
     prove every earlier in tried[..at + 1] {
-      has_tried(plans, offer(earlier, wanted_mask), earlier.bytes, budget)
+      has_tried(plans, offer(earlier, wanted), earlier.bytes, budget)
     } by {
       extending_keeps_tries(
         before,
         extended,
-        offer(file, wanted_mask),
+        offer(file, wanted),
         file.bytes,
-        offer(earlier, wanted_mask),
+        offer(earlier, wanted),
         earlier.bytes,
         budget,
       )
-      dropping_keeps_tries(extended, plans, offer(earlier, wanted_mask), earlier.bytes, budget)
+      dropping_keeps_tries(extended, plans, offer(earlier, wanted), earlier.bytes, budget)
     }
   }
 
   best = plans.min_by(plan => plan.rank()) else panic("the best plan is never dropped")
   prove every file in tried {
-    file.bytes > budget - best.bytes or includes(best.covered, offer(file, wanted_mask))
+    file.bytes > budget - best.bytes or includes(best.covered, offer(file, wanted))
   } by {
-    best_has_no_room(plans, best, offer(file, wanted_mask), file.bytes, budget)
+    best_has_no_room(plans, best, offer(file, wanted), file.bytes, budget)
   }
 
   prove every file in library {
-    file.bytes > budget - best.bytes or includes(best.covered, offer(file, wanted_mask))
+    file.bytes > budget - best.bytes or includes(best.covered, offer(file, wanted))
   }
 
   best.files
 }
 
 // Smallest first, and without any file that offers no more than a smaller one does.
-fn worth_trying(library: [Candidate], wanted_mask: u32) -> List<Candidate> {
+fn worth_trying(library: [Candidate], wanted: [u32]) -> List<Candidate> {
   claim is_drawn_from(result, library)
-  claim every file in library { has_stand_in(result, file, wanted_mask) }
+  claim every file in library { has_stand_in(result, file, wanted) }
 
   var kept = List<Candidate>(), offers: List<u32> = [0]
   by_size = library.sorted_by(file => file.bytes)
   for at, file in by_size {
-    invariant every earlier in kept { offers.has(offer(earlier, wanted_mask)) }
+    invariant every earlier in kept { offers.has(offer(earlier, wanted)) }
     invariant every listed in offers {
-      listed == 0 or any earlier in kept { offer(earlier, wanted_mask) == listed }
+      listed == 0 or any earlier in kept { offer(earlier, wanted) == listed }
     }
 
-    invariant every earlier in by_size[..at] { has_stand_in(kept, earlier, wanted_mask) }
+    invariant every earlier in by_size[..at] { has_stand_in(kept, earlier, wanted) }
 
-    offered = offer(file, wanted_mask)
+    offered = offer(file, wanted)
     prove every earlier in kept { earlier.bytes <= file.bytes }
     prove includes(offered, offered)
     if offers.any(earlier => includes(earlier, offered)) { continue }
@@ -112,17 +117,14 @@ fn worth_trying(library: [Candidate], wanted_mask: u32) -> List<Candidate> {
 
 // Tries the file on top of each plan, and keeps the cheapest way to cover each combination.
 fn add_plans_with(edit plans: List<Plan>, file: Candidate, offered: u32, budget: Size) {
-  proved require every property: Property {
-    if has_bit(offered, property) { file.properties.has(property) }
-  }
-
   claim if (every plan in old plans { plan.bytes <= budget }) {
     every plan in plans { plan.bytes <= budget }
   }
 
   claim every plan in plans {
     any earlier in old plans {
-      plan.files == earlier.files or plan.files == earlier.files + [file]
+      (plan.files == earlier.files and plan.covered == earlier.covered)
+        or (plan.files == earlier.files + [file] and plan.covered == (earlier.covered | offered))
     }
   }
 

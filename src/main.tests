@@ -11,6 +11,7 @@ import server/store
 import server/two_worlds
 import ./grids { file_text, matrix_of, rings, shuffled }
 import ./matrix { Entry, Matrix }
+import ./properties { Property }
 import ./renumbering
 
 with scenarios
@@ -543,4 +544,77 @@ fn set_up_library(_name: Str) -> Customer {
 
 test "no sequence of requests breaks a rule, panics or gets a 500" (seed: request_search.Seed) {
   request_search.run(with_server, seed, set_up_library)
+}
+
+// The files of the ticket for saved sets. E is a duplicate of C.
+table Letter | lines: Str {
+  a          | "2 2 2;1 1 1;2 2 2"
+  b          | "2 2 3;1 1 1;1 2 2;2 2 3"
+  c          | "2 2 4;1 1 2;1 2 1;2 1 1;2 2 3"
+  d          | "1 2 1;1 1 5"
+  e          | "2 2 4;1 1 3;1 2 1;2 1 1;2 2 2.0"
+  f          | "1 1 1;1 1 7"
+}
+
+fn Letter.text(self) -> Text { "{banner}\n{@lines.replace(";", "\n")}\n" }
+
+fn Letter.id(self) -> Text { codec.hex(sha256.sha256(@text())) }
+
+fn Letter.add(self) { expect upload(@text(), @name.upper_ascii()).status() == 201 }
+
+fn with_a_to_e(scene: fn()) {
+  with_server(() => {
+    for letter in Letter.all[..5] { letter.add() }
+    scene()
+  })
+}
+
+// A JSON object with these members, in which each capital from A to F stands for that file's id.
+fn body_of(members: Str) -> Text {
+  var body = "\{{members}}"
+  for letter in Letter.all {
+    body = body.replace(letter.name.upper_ascii(), "\"{letter.id()}\"")
+  }
+
+  body
+}
+
+fn ask(members: Str, budget: Int) -> Reply {
+  ann().post("/selections", body_of("{members}, \"budget_bytes\": {budget}"))
+}
+
+// A set's letters, its bytes and what it leaves uncovered.
+fn summary(set: Reply) -> Text {
+  letters = List.filled_by(set.int_at("files.size"), at => set.text_at("files.{at}.name"))
+  "{letters.join("")} {set.int_at("total_bytes")} {set.json_at("uncovered")}"
+}
+
+test "an item may be a list of properties" {
+  with_a_to_e(() => {
+    both = `"properties": [["symmetric", "single_block"]]`
+    expect summary(ask(both, 1000)) == "C 76 []"
+    expect summary(ask(both, 75)) == ` 0 [["symmetric","single_block"]]`
+
+    repeated = `"properties": [["wide", "symmetric"], "tall", ["symmetric", "wide"], ["tall"]]`
+    expect summary(ask(repeated, 1000)) == ` 0 [["wide","symmetric"],"tall"]`
+    expect summary(ask(`"properties": [["tall", "tall"], "tall"]`, 1000)) == ` 0 [["tall","tall"]]`
+    for bad in [`[[]]`, `[[["tall"]]]`, `[["pretty"]]`, `[1]`, `[null]`] {
+      expect ask("\"properties\": {bad}", 1000).status() == 400
+    }
+  })
+}
+
+// That many different lists of two properties, each written in both orders.
+fn pairs_of_properties(count: Int) -> Text {
+  pairs = Property.all[2..].flat_map(other => [(Property.square, other), (Property.tall, other)])
+  written =
+    pairs[..count].map(((a, b)) => "[\"{a.name}\", \"{b.name}\"], [\"{b.name}\", \"{a.name}\"]")
+  "\"properties\": [{written.join(", ")}]"
+}
+
+test "a request may have 32 different items, and no more" {
+  with_server(() => {
+    expect ask(pairs_of_properties(32), 0).int_at("uncovered.size") == 32
+    expect ask(pairs_of_properties(33), 0).status() == 400
+  })
 }

@@ -1,49 +1,67 @@
 // Selects a test set within a download budget.
 import json { Json }
-import ./candidate { Candidate, is_drawn_from }
+import ./candidate { Candidate, includes, is_drawn_from, mask_of }
 import ./cover
-import ./properties { Property }
+import ./item { Item }
 import ./variety
+import ./wanted { Wanted }
 
-pub data Selection is Json { files: List<Candidate>, total_bytes: Int, uncovered: List<Property> }
+pub data Selection is Json { files: List<Candidate>, total_bytes: Int, uncovered: List<Item> }
 
-// Covers the wanted properties first, and then adds variety.
-pub fn select(library: [Candidate], wanted: [Property], budget: Size) -> Selection {
-  claim result.total_bytes == result.files.sum(file => file.bytes) and result.total_bytes <= budget
-  claim every property: Property {
-    result.uncovered.has(property)
-      == (wanted.has(property) and every file in result.files { not file.properties.has(property) })
-  }
-
-  claim is_drawn_from(result.files, library)
-
-  // A property is uncovered only if no file that has it would fit in the bytes that are left.
-  claim every property in result.uncovered {
-    every file in library {
-      if file.properties.has(property) { file.bytes > budget - result.total_bytes }
-    }
-  }
-
-  // A file that was asked for is left out only if it doesn't fit, or the set has one like it.
-  claim every file in library {
-    if wanted.is_empty() or any property in wanted { file.properties.has(property) } {
-      file.bytes > budget - result.total_bytes or variety.has_match(result.files, file)
-    }
-  }
-
-  covering = cover.choose(library, wanted, budget)
-  relevant = library.filter(file => is_relevant(file, wanted))
-  left = budget - covering.sum(file => file.bytes)
-  files = covering + variety.extras(relevant, covering, left)
-
-  var uncovered = List<Property>()
-  for property in wanted {
-    if not files.any(file => file.properties.has(property)) { uncovered.push_unique(property) }
-  }
-
-  Selection { total_bytes: files.sum(file => file.bytes), files, uncovered }
+spec fn Selection.covers(self, item: Item) -> Bool {
+  any file in @files { item.is_covered_by(file) }
 }
 
-fn is_relevant(file: Candidate, wanted: [Property]) -> Bool {
-  wanted.is_empty() or file.properties.any(property => wanted.has(property))
+// What must hold of a set, whatever else the library has.
+pub spec fn Selection.answers(self, wanted: Wanted) -> Bool {
+  @total_bytes == @files.sum(file => file.bytes)
+    and @total_bytes <= wanted.budget_bytes
+    and (every item in @uncovered { wanted.properties.has(item) and not @covers(item) })
+    and every item in wanted.properties {
+      @covers(item) or any named in @uncovered { named.is_same_as(item) }
+    }
+}
+
+// If there's room for this file, it covers nothing that's uncovered, and either it wasn't asked for
+// or the set has one like it.
+pub spec fn Selection.has_considered(self, file: Candidate, wanted: Wanted) -> Bool {
+  if file.bytes <= wanted.budget_bytes - @total_bytes {
+    (every item in @uncovered { not item.is_covered_by(file) })
+      and if wanted.properties.is_empty()
+          or any item in wanted.properties { item.is_covered_by(file) } {
+            variety.has_match(@files, file)
+          }
+  }
+}
+
+// Covers the wanted items first, and then adds variety.
+pub fn select(library: [Candidate], wanted: Wanted) -> Selection {
+  claim result.answers(wanted)
+  claim is_drawn_from(result.files, library)
+  claim every file in library { result.has_considered(file, wanted) }
+
+  items = wanted.items()
+  masks = items.map(item => item.mask())
+  pool = library.filter(file => is_relevant(file, masks))
+  covering = cover.choose(pool, masks, wanted.budget_bytes)
+  left = wanted.budget_bytes - covering.sum(file => file.bytes)
+  files = covering + variety.extras(pool, covering, left)
+  Selection {
+    total_bytes: files.sum(file => file.bytes),
+    uncovered: missed_by(files, items),
+    files,
+  }
+}
+
+fn is_relevant(file: Candidate, masks: [u32]) -> Bool {
+  has = mask_of(file.properties)
+  masks.is_empty() or masks.any(mask => includes(has, mask))
+}
+
+fn missed_by(files: [Candidate], items: [Item]) -> List<Item> {
+  had = files.map(file => mask_of(file.properties))
+  items.filter(item => {
+    mask = item.mask()
+    not had.any(has => includes(has, mask))
+  })
 }

@@ -1,4 +1,5 @@
 import random
+import ./properties { Property }
 
 fn sample(id: Str, bytes: Size, has: [Property]) -> Candidate {
   Candidate { id, name: id, bytes, properties: has, fingerprint: id }
@@ -6,18 +7,25 @@ fn sample(id: Str, bytes: Size, has: [Property]) -> Candidate {
 
 fn Selection.ids(self) -> Text { @files.map(file => file.id).join(" ") }
 
+fn select_for(library: [Candidate], properties: [Property], budget_bytes: Size) -> Selection {
+  select(library, Wanted {
+    properties: properties.map(property => Item.one(property)),
+    budget_bytes,
+  })
+}
+
 test "the budget can be met exactly, but not passed" {
   library = [sample("a", 60, [:tall]), sample("b", 40, [:wide])]
-  expect select(library, [:tall, :wide], 100).uncovered.is_empty()
-  expect select(library, [:tall, :wide], 99).uncovered == [:tall]
-  expect select(library, [:tall, :wide, :tall], 0)
-    == Selection { files: [], total_bytes: 0, uncovered: [:tall, :wide] }
-  expect select([], [:tall], 100).uncovered == [:tall]
+  expect select_for(library, [:tall, :wide], 100).uncovered.is_empty()
+  expect select_for(library, [:tall, :wide], 99).uncovered == [:one(:tall)]
+  expect select_for(library, [:tall, :wide, :tall], 0)
+    == Selection { files: [], total_bytes: 0, uncovered: [:one(:tall), :one(:wide)] }
+  expect select_for([], [:tall], 100).uncovered == [:one(:tall)]
 }
 
 test "a cheap file doesn't crowd out one that covers everything" {
   library = [sample("cheap", 1, [:tall]), sample("both", 100, [:tall, :complex])]
-  expect select(library, [:tall, :complex], 100).ids() == "both"
+  expect select_for(library, [:tall, :complex], 100).ids() == "both"
 }
 
 fn random_library(edit rng: random.Rng, size: Int) -> List<Candidate> {
@@ -26,30 +34,75 @@ fn random_library(edit rng: random.Rng, size: Int) -> List<Candidate> {
   })
 }
 
-// How many wanted properties these files miss, and their bytes.
-fn shortfall(files: [Candidate], wanted: [Property]) -> (Int, Int) {
-  had = files.flat_map(file => file.properties)
-  (wanted.count(property => not had.has(property)), files.sum(file => file.bytes))
+fn listed_in(item: Item) -> List<Property> {
+  match item {
+    :one(only) => [only]
+    :all(listed) => listed
+  }
 }
 
-test "for up to 12 properties, no set covers more, or as many in fewer bytes" (seed: u64) {
-  var rng = random.new(seed), subsets: List<List<Candidate>> = [[]]
-  library = random_library(edit rng, 7)
-  (wanted, budget) = (Property.all[..rng.below(13)], rng.below(80))
-  for file in library { subsets += subsets.map(subset => subset + [file]) }
+fn plainly_covers(file: Candidate, item: Item) -> Bool {
+  listed_in(item).all(property => file.properties.has(property))
+}
 
-  best = subsets.map(subset => shortfall(subset, wanted)).filter(score => score.1 <= budget).min()
-  expect shortfall(cover.choose(library, wanted, budget), wanted) == best
+// How many of the items these files miss, and their bytes.
+fn shortfall(files: [Candidate], items: [Item]) -> (Int, Int) {
+  missed = items.count(item => not files.any(file => plainly_covers(file, item)))
+  (missed, files.sum(file => file.bytes))
+}
+
+fn subsets_of(library: [Candidate]) -> List<List<Candidate>> {
+  var subsets: List<List<Candidate>> = [[]]
+  for file in library { subsets += subsets.map(subset => subset + [file]) }
+  subsets
+}
+
+// One property, or two that some file has.
+fn random_item(edit rng: random.Rng, property: Property, library: [Candidate]) -> Item {
+  others = library.first_where(file => file.properties.has(property))?.properties else []
+  if rng.below(2) == 0 and rng.choice(others) is some(other) { return :all([property, other]) }
+  :one(property)
+}
+
+test "for up to 12 items, no set covers more, or as many in fewer bytes" (seed: u64) {
+  var rng = random.new(seed)
+  library = random_library(edit rng, 7)
+  items = Property.all[..rng.below(13)].map(property => random_item(edit rng, property, library))
+  budget = rng.below(80)
+
+  scores = subsets_of(library).map(subset => shortfall(subset, items))
+  chosen = cover.choose(library, items.map(item => item.mask()), budget)
+  expect shortfall(chosen, items) == scores.filter(score => score.1 <= budget).min()
+}
+
+test "a list of properties is covered only by a file that has them all, which alone adds variety" {
+  library = [
+    sample("symmetric", 1, [:symmetric]),
+    sample("large", 1, [:large]),
+    sample("both", 100, [:symmetric, :large]),
+  ]
+
+  wanted = Wanted { properties: [:all([:symmetric, :large])], budget_bytes: 999 }
+  expect select(library, wanted).ids() == "both"
+  expect select(library, Wanted { ..wanted, budget_bytes: 99 })
+    == Selection { files: [], total_bytes: 0, uncovered: wanted.properties }
+}
+
+test "the last of 32 items can be covered" {
+  pairs = Property.all[2..18].flat_map(other => [Item.all([:square, other]), :all([:tall, other])])
+  library = [sample("a", 1, [:tall, Property.all[17]])]
+  chosen = select(library, Wanted { properties: pairs, budget_bytes: 1 })
+  expect chosen.ids() == "a" and chosen.uncovered == pairs[..31]
 }
 
 test "with every property wanted, nothing that would still fit could cover more" {
   var rng = random.new(u64(each(0..3)))
   (library, budget) = (random_library(edit rng, 40), each(30, 70, 1_000))
-  chosen = select(library, Property.all, budget)
+  chosen = select_for(library, Property.all, budget)
   expect chosen.files.all(file => library.has(file))
   expect Set.of(chosen.files.map(file => file.id)).size == chosen.files.size
   for file in library.filter(file => file.bytes <= budget - chosen.total_bytes) {
-    expect not file.properties.any(property => chosen.uncovered.has(property))
+    expect not file.properties.any(property => chosen.uncovered.has(:one(property)))
   }
 }
 
@@ -61,10 +114,10 @@ test "spare bytes go to the most different file that has a wanted property" {
     sample("unwanted", 1, [:wide, :pattern, :medium]),
   ]
 
-  expect select(library, [:tall], 29).ids() == "first similar"
-  expect select(library, [:tall], 30).ids() == "first different"
-  expect select(library, [:tall], 999).ids() == "first different similar"
-  expect select(library, [], 999).ids() == "unwanted first different similar"
+  expect select_for(library, [:tall], 29).ids() == "first similar"
+  expect select_for(library, [:tall], 30).ids() == "first different"
+  expect select_for(library, [:tall], 999).ids() == "first different similar"
+  expect select_for(library, [], 999).ids() == "unwanted first different similar"
 }
 
 test "a file's match joins it only to cover another wanted property" {
@@ -73,7 +126,7 @@ test "a file's match joins it only to cover another wanted property" {
     Candidate { ..sample("shuffled", 11, [:square, :unsymmetric]), fingerprint: "tidy" },
   ]
 
-  expect select(library, [], 999).ids() == "tidy"
-  expect select(library, [:square], 999).ids() == "tidy"
-  expect select(library, [:banded, :unsymmetric], 999).ids() == "tidy shuffled"
+  expect select_for(library, [], 999).ids() == "tidy"
+  expect select_for(library, [:square], 999).ids() == "tidy"
+  expect select_for(library, [:banded, :unsymmetric], 999).ids() == "tidy shuffled"
 }

@@ -2,10 +2,21 @@
 // that covers strictly more, so that plan, or a better one, outlasts it whenever some are dropped.
 part of cover
 
+spec fn has_position(covered: u32, at: Int) -> Bool { 0 <= at < 32 and ((covered >> at) & 1) == 1 }
+
+// Each item that the plan counts as covered is covered by one of its files.
+spec fn really_covers(plan: Plan, wanted: [u32]) -> Bool {
+  every at, item in wanted {
+    if has_position(plan.covered, at) {
+      any file in plan.files { file.has_all(item) }
+    }
+  }
+}
+
 // The file offers nothing, or one of `kept` offers as much in no more bytes.
-spec fn has_stand_in(kept: [Candidate], file: Candidate, wanted_mask: u32) -> Bool {
-  offer(file, wanted_mask) == 0 or any other in kept {
-    other.bytes <= file.bytes and includes(offer(other, wanted_mask), offer(file, wanted_mask))
+spec fn has_stand_in(kept: [Candidate], file: Candidate, wanted: [u32]) -> Bool {
+  offer(file, wanted) == 0 or any other in kept {
+    other.bytes <= file.bytes and includes(offer(other, wanted), offer(file, wanted))
   }
 }
 
