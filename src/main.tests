@@ -593,6 +593,7 @@ test "an item may be a list of properties" {
   with_a_to_e(() => {
     both = `"properties": [["symmetric", "single_block"]]`
     expect summary(ask(both, 1000)) == "C 76 []"
+    expect summary(ask(both + `, "exclude": [C]`, 1000)) == "E 78 []"
     expect summary(ask(both, 75)) == ` 0 [["symmetric","single_block"]]`
 
     repeated = `"properties": [["wide", "symmetric"], "tall", ["symmetric", "wide"], ["tall"]]`
@@ -616,5 +617,28 @@ test "a request may have 32 different items, and no more" {
   with_server(() => {
     expect ask(pairs_of_properties(32), 0).int_at("uncovered.size") == 32
     expect ask(pairs_of_properties(33), 0).status() == 400
+    expect ask(pairs_of_properties(31) + `, "require": ["real", "real"]`, 0).status() == 200
+    expect ask(pairs_of_properties(32) + `, "require": ["real"]`, 0).status() == 400
+  })
+}
+
+const cholesky = `"require": ["symmetric"], "properties": ["wide", "diagonal"]`
+
+test "every file has what's required, and nothing that's forbidden" {
+  with_a_to_e(() => {
+    expect summary(ask(cholesky, 1000)) == `AC 140 ["wide"]`
+    expect summary(ask(cholesky + `, "forbid": ["diagonal"]`, 1000)) == `C 76 ["wide","diagonal"]`
+    expect summary(ask(cholesky, 10)) == ` 0 ["wide","diagonal","symmetric"]`
+    expect summary(ask(`"forbid": ["symmetric", "wide"]`, 1000)) == "B 70 []"
+    expect summary(ask(`"require": ["wide"], "forbid": ["wide"]`, 1000)) == ` 0 ["wide"]`
+    expect summary(ask(`"require": ["tall"], "properties": [["tall"]]`, 1000)) == ` 0 [["tall"]]`
+    expect ask(`"require": [["wide"]]`, 1000).status() == 400
+  })
+}
+
+test "unknown ids in exclude are ignored, however many there are" {
+  with_a_to_e(() => {
+    unknown = List.filled_by(2_000, at => "\"{at.zero_pad(64)}\"").join(", ")
+    expect summary(ask("\"exclude\": [A, B, D, E, \"\", {unknown}]", 1000)) == "C 76 []"
   })
 }

@@ -16,19 +16,20 @@ spec fn Selection.covers(self, item: Item) -> Bool {
 pub spec fn Selection.answers(self, wanted: Wanted) -> Bool {
   @total_bytes == @files.sum(file => file.bytes)
     and @total_bytes <= wanted.budget_bytes
-    and (every item in @uncovered { wanted.properties.has(item) and not @covers(item) })
-    and every item in wanted.properties {
+    and (every file in @files { not wanted.rules_out(file) })
+    and (every item in @uncovered { wanted.requested().has(item) and not @covers(item) })
+    and every item in wanted.requested() {
       @covers(item) or any named in @uncovered { named.is_same_as(item) }
     }
 }
 
-// If there's room for this file, it covers nothing that's uncovered, and either it wasn't asked for
-// or the set has one like it.
+// If this file is allowed and there's room for it, it covers nothing that's uncovered, and either
+// it wasn't asked for or the set has one like it.
 pub spec fn Selection.has_considered(self, file: Candidate, wanted: Wanted) -> Bool {
-  if file.bytes <= wanted.budget_bytes - @total_bytes {
+  if not wanted.rules_out(file) and file.bytes <= wanted.budget_bytes - @total_bytes {
     (every item in @uncovered { not item.is_covered_by(file) })
-      and if wanted.properties.is_empty()
-          or any item in wanted.properties { item.is_covered_by(file) } {
+      and if wanted.requested().is_empty()
+          or any item in wanted.requested() { item.is_covered_by(file) } {
             variety.has_match(@files, file)
           }
   }
@@ -42,8 +43,13 @@ pub fn select(library: [Candidate], wanted: Wanted) -> Selection {
 
   items = wanted.items()
   masks = items.map(item => item.mask())
-  pool = library.filter(file => is_relevant(file, masks))
-  covering = cover.choose(pool, masks, wanted.budget_bytes)
+  filter = wanted.filter()
+  pool = library.filter(file => filter.allows(file) and is_relevant(file, masks))
+
+  // Any allowed file covers what's required, and if the cover is empty, variety starts with the
+  // smallest. Leaving those items out keeps the cover's plans for the 12 that it promises.
+  to_cover = masks.filter(mask => not includes(filter.required, mask))
+  covering = cover.choose(pool, to_cover, wanted.budget_bytes)
   left = wanted.budget_bytes - covering.sum(file => file.bytes)
   files = covering + variety.extras(pool, covering, left)
   Selection {

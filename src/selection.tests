@@ -130,3 +130,16 @@ test "a file's match joins it only to cover another wanted property" {
   expect select_for(library, [:square], 999).ids() == "tidy"
   expect select_for(library, [:banded, :unsymmetric], 999).ids() == "tidy shuffled"
 }
+
+test "required properties don't count toward the 12 items whose cover is the best" {
+  twelve = Property.all[..12]
+  singles = twelve.map(property => sample(property.name, 10, [property, :real]))
+  library = [sample("plain", 1, [:real]), sample("all", 119, twelve + [:real])] + singles
+  properties = twelve.map(property => Item.one(property))
+  expect select(library, Wanted { properties, required: [:real], budget_bytes: 119 }).ids() == "all"
+}
+
+test "a required property alone is covered by the smallest file that has it" {
+  library = [sample("a", 9, [:real, :tall]), sample("b", 8, [:real]), sample("c", 1, [:pattern])]
+  expect select(library, Wanted { required: [:real], budget_bytes: 16 }).ids() == "b"
+}

@@ -7,10 +7,13 @@ import ./selection { Selection }
 import ./state { database, State, StoredFile }
 import ./wanted { Wanted }
 
+// There's room for the id of every file in a full library.
+pub const selecting = http.Options { max_body: 8 << 20 }
+
 pub fn add_routes(edit router: http.Router<Text>) {
   // This saves nothing. It takes a body because a misspelled field is refused there, where a query
   // would ignore it and report that nothing is uncovered.
-  router.read("POST /selections", select)
+  router.with(selecting, group => group.read("POST /selections", select))
 }
 
 fn select(_: SignedIn<Text>, request: Request, wanted: Wanted) -> Selection {
