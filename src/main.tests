@@ -642,3 +642,32 @@ test "unknown ids in exclude are ignored, however many there are" {
     expect summary(ask("\"exclude\": [A, B, D, E, \"\", {unknown}]", 1000)) == "C 76 []"
   })
 }
+
+test "included files come first, and count as chosen" {
+  with_a_to_e(() => {
+    twice = `"include": [E, C, E], "properties": ["symmetric", "wide"]`
+    expect summary(ask(twice, 212)) == "ECD 212 []"
+    expect summary(ask(twice, 211)) == `EC 154 ["wide"]`
+    expect error_of(ask(twice, 153)) == "422 over_budget"
+    expect summary(ask(`"include": [E], "properties": ["symmetric", "wide"]`, 1000)) == "EDA 200 []"
+  })
+}
+
+fn error_of(reply: Reply) -> Text { "{reply.status()} {reply.text_at("error")}" }
+
+test "an include that can't be met gets the first error that applies to any of its ids" {
+  with_a_to_e(() => {
+    ruled_out = ask(`"include": [A, B, D], "require": ["symmetric"]`, 0)
+    expect error_of(ruled_out) == "422 ruled_out" and ruled_out.text_at("id") == Letter.b.id()
+    expect ruled_out.text_at("message").contains(Letter.b.id())
+
+    for id in ["0".repeat(64), "", "x".repeat(40_000)] {
+      unknown = ask("\"include\": [B, \"{id}\", F], \"require\": [\"symmetric\"]", 0)
+      expect error_of(unknown) == "422 unknown_file" and unknown.text_at("id") == id
+    }
+
+    expect error_of(ask(`"include": [A], "exclude": [A]`, 1000)) == "422 ruled_out"
+    expect error_of(ask(`"include": [A], "forbid": ["diagonal"]`, 1000)) == "422 ruled_out"
+    expect error_of(ask(`"include": [F], "exclude": [F]`, 1000)) == "422 unknown_file"
+  })
+}

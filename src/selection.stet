@@ -2,6 +2,7 @@
 import json { Json }
 import ./candidate { Candidate, includes, is_drawn_from, mask_of }
 import ./cover
+import ./inclusion { has_id }
 import ./item { Item }
 import ./variety
 import ./wanted { Wanted }
@@ -16,6 +17,7 @@ spec fn Selection.covers(self, item: Item) -> Bool {
 pub spec fn Selection.answers(self, wanted: Wanted) -> Bool {
   @total_bytes == @files.sum(file => file.bytes)
     and @total_bytes <= wanted.budget_bytes
+    and (every id in wanted.include { has_id(@files, id) })
     and (every file in @files { not wanted.rules_out(file) })
     and (every item in @uncovered { wanted.requested().has(item) and not @covers(item) })
     and every item in wanted.requested() {
@@ -35,29 +37,33 @@ pub spec fn Selection.has_considered(self, file: Candidate, wanted: Wanted) -> B
   }
 }
 
-// Covers the wanted items first, and then adds variety.
+// Starts with the included files, covers the items that they leave, and then adds variety.
 pub fn select(library: [Candidate], wanted: Wanted) -> Selection {
-  claim result.answers(wanted)
-  claim is_drawn_from(result.files, library)
-  claim every file in library { result.has_considered(file, wanted) }
-
-  items = wanted.items()
-  masks = items.map(item => item.mask())
-  filter = wanted.filter()
-  pool = library.filter(file => filter.allows(file) and is_relevant(file, masks))
-
-  // Any allowed file covers what's required, and if the cover is empty, variety starts with the
-  // smallest. Leaving those items out keeps the cover's plans for the 12 that it promises.
-  to_cover = masks.filter(mask => not includes(filter.required, mask))
-  covering = cover.choose(pool, to_cover, wanted.budget_bytes)
-  left = wanted.budget_bytes - covering.sum(file => file.bytes)
-  files = covering + variety.extras(pool, covering, left)
-  Selection {
-    total_bytes: files.sum(file => file.bytes),
-    uncovered: missed_by(files, items),
-    files,
+  claim if succeeds {
+    result.answers(wanted) and is_drawn_from(result.files, library)
   }
+
+  claim if succeeds {
+    every file in library { result.has_considered(file, wanted) }
+  }
+
+  included = inclusion.included(library, wanted)
+  (items, filter, taken) = (wanted.items(), wanted.filter(), Set.of(wanted.include))
+  masks = items.map(item => item.mask())
+  pool = library.filter(
+    file => filter.allows(file) and not taken.has(file.id) and is_relevant(file, masks)
+  )
+
+  // Any allowed file covers what's required, and if nothing else is chosen, variety starts with the
+  // smallest. Leaving those items out keeps the cover's plans for the 12 that it promises.
+  open = missed_by(included, items).map(item => item.mask())
+  to_cover = open.filter(mask => not includes(filter.required, mask))
+  chosen = included + cover.choose(pool, to_cover, wanted.budget_bytes - size_of(included))
+  files = chosen + variety.extras(pool, chosen, wanted.budget_bytes - size_of(chosen))
+  Selection { total_bytes: size_of(files), uncovered: missed_by(files, items), files }
 }
+
+fn size_of(files: [Candidate]) -> Int { files.sum(file => file.bytes) }
 
 fn is_relevant(file: Candidate, masks: [u32]) -> Bool {
   has = mask_of(file.properties)

@@ -143,3 +143,103 @@ test "a required property alone is covered by the smallest file that has it" {
   library = [sample("a", 9, [:real, :tall]), sample("b", 8, [:real]), sample("c", 1, [:pattern])]
   expect select(library, Wanted { required: [:real], budget_bytes: 16 }).ids() == "b"
 }
+
+test "variety is measured from the included files too" {
+  library = [
+    sample("bug", 10, [:tall, :real]),
+    sample("similar", 1, [:tall, :real]),
+    sample("different", 5, [:wide, :complex]),
+  ]
+
+  expect select(library, Wanted { include: ["bug"], budget_bytes: 15 }).ids() == "bug different"
+}
+
+// These have so few properties and fingerprints that a request's parts often meet.
+fn crowded_library(edit rng: random.Rng) -> List<Candidate> {
+  List.filled_by(7, at => {
+    file = sample("{at}", 1 + rng.below(20), Property.all[..5].filter(_ => rng.below(2) == 0))
+    Candidate { ..file, fingerprint: "{rng.below(5)}" }
+  })
+}
+
+fn few_properties(edit rng: random.Rng, count: Int) -> List<Property> {
+  List.filled_by(count, _ => Property.all[rng.below(5)])
+}
+
+fn random_request(edit rng: random.Rng) -> Wanted {
+  properties = List.filled_by(rng.below(7), _ => {
+    listed = few_properties(edit rng, 1 + rng.below(3))
+    if rng.below(3) == 0 { Item.one(listed[0]) } else { :all(listed) }
+  })
+
+  Wanted {
+    properties,
+    required: few_properties(edit rng, rng.below(5) / 2),
+    forbid: few_properties(edit rng, rng.below(4) / 3),
+    include: List.filled_by(rng.below(6) / 2, _ => "{rng.below(8)}"),
+    exclude: List.filled_by(rng.below(3), _ => "{rng.below(8)}"),
+    budget_bytes: rng.below(60),
+  }
+}
+
+fn plainly_allows(wanted: Wanted, file: Candidate) -> Bool {
+  wanted.required.all(property => file.properties.has(property))
+    and not wanted.forbid.any(property => file.properties.has(property))
+    and not wanted.exclude.has(file.id)
+}
+
+fn plain_items(wanted: Wanted) -> List<Item> {
+  var items = List<Item>()
+  for item in wanted.properties + wanted.required.map(property => Item.one(property)) {
+    if not items.any(other => Set.of(listed_in(other)) == Set.of(listed_in(item))) {
+      items.push(item)
+    }
+  }
+
+  items
+}
+
+// Holds the answer to the ticket's words, and its cover to that of every set that's allowed.
+fn expect_plain_answer(library: [Candidate], wanted: Wanted) {
+  var included = List<Candidate>()
+  for id in wanted.include {
+    file = library.first_where(other => other.id == id) else {
+      expect select(library, wanted) fails inclusion.Refusal.unknown_file(named) and named == id
+      return
+    }
+
+    included.push_unique(file)
+  }
+
+  if included.first_where(file => not plainly_allows(wanted, file)) is some(file) {
+    expect select(library, wanted) fails inclusion.Refusal.ruled_out(named) and named == file.id
+    return
+  }
+
+  (items, budget) = (plain_items(wanted), wanted.budget_bytes)
+  others = library.filter(file => plainly_allows(wanted, file) and not included.has(file))
+  scores = subsets_of(others).map(subset => shortfall(included + subset, items))
+  best = scores.filter(score => score.1 <= budget).min() else {
+    expect select(library, wanted) fails inclusion.Refusal.over_budget
+    return
+  }
+
+  chosen = select(library, wanted)
+  files = chosen.files
+  expect files[..included.size] == included and files[included.size..].all(file => others.has(file))
+  expect chosen.total_bytes == shortfall(files, items).1 and chosen.total_bytes <= budget
+  expect chosen.uncovered == items.filter(item => not files.any(file => plainly_covers(file, item)))
+
+  // The best cover comes first. The rest were asked for, and are like no file before them.
+  prefixes = List.filled_by(files.size + 1, size => shortfall(files[..size], items))
+  for at in (prefixes.find(best) else panic("the cover isn't the best"))..files.size {
+    expect items.is_empty() or items.any(item => plainly_covers(files[at], item))
+    expect files[..at].all(earlier => earlier.fingerprint != files[at].fingerprint)
+  }
+}
+
+test "any request is answered as the ticket says" (seed: u64) {
+  var rng = random.new(seed)
+  library = crowded_library(edit rng)
+  for _ in 0..20 { expect_plain_answer(library, random_request(edit rng)) }
+}

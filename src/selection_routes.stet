@@ -1,7 +1,9 @@
 // The route that selects a test set.
-import server/http { Request, SignedIn }
+import json { Json }
+import server/http { Request, Response, SignedIn }
 import server/verbs { Verbs }
 import ./candidate { Candidate }
+import ./inclusion { Refusal }
 import ./properties
 import ./selection { Selection }
 import ./state { database, State, StoredFile }
@@ -16,22 +18,52 @@ pub fn add_routes(edit router: http.Router<Text>) {
   router.with(selecting, group => group.read("POST /selections", select))
 }
 
-fn select(_: SignedIn<Text>, request: Request, wanted: Wanted) -> Selection {
-  database.read(request, state => select_from(state, wanted))
+fn select(_: SignedIn<Text>, request: Request, wanted: Wanted) -> Response {
+  chosen = database.read(request, state => select_from(state, wanted)) catch Refusal(why) {
+    return refuse(why)
+  }
+
+  http.json_of(200, chosen)
+}
+
+// Like the server's other errors, but with room for an id that the caller wrote.
+data Refused is Json { error: Text, message: Text, id: Text? = none }
+
+fn refuse(why: Refusal) -> Response {
+  refused = match why {
+    :unknown_file(id) => Refused { error: "unknown_file", message: "{id} isn't stored", id }
+    :ruled_out(id) => Refused {
+      error: "ruled_out",
+      message: "{id} is included, but also ruled out",
+      id,
+    }
+    :over_budget => Refused {
+      error: "over_budget",
+      message: "the included files exceed the budget",
+    }
+  }
+
+  http.json(422, json.encode(refused))
 }
 
 // These claims are about the stored files and the request itself, so they also cover what
 // `selection.select` is given.
 fn select_from(state: State, wanted: Wanted) -> Selection {
-  claim result.answers(wanted)
-  claim result.files.all_distinct(file => file.id)
-  claim every file in result.files {
-    state.files.row(file.id) is some(stored) and stands_for(file, stored)
+  claim if succeeds {
+    result.answers(wanted) and result.files.all_distinct(file => file.id)
   }
 
-  claim every id: Text {
-    if state.files.row(id) is some(stored) {
-      result.has_considered(candidate_for(id, stored), wanted)
+  claim if succeeds {
+    every file in result.files {
+      state.files.row(file.id) is some(stored) and stands_for(file, stored)
+    }
+  }
+
+  claim if succeeds {
+    every id: Text {
+      if state.files.row(id) is some(stored) {
+        result.has_considered(candidate_for(id, stored), wanted)
+      }
     }
   }
 

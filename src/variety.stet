@@ -21,7 +21,11 @@ pub fn extras(pool: [Candidate], chosen: [Candidate], budget: Size) -> List<Cand
 
   by_size = pool.sorted_by(file => file.bytes)
   var distances = by_size.map(file => Distance { mask: mask_of(file.properties) })
-  for file in chosen { note_chosen(edit distances, file) }
+
+  // Many files may have been included, but few have different properties.
+  for mask in Set.of(chosen.map(file => mask_of(file.properties))) {
+    note_chosen(edit distances, mask)
+  }
 
   var added = List<Candidate>(), left = budget
   var fingerprints = Set.of(chosen.map(file => file.fingerprint))
@@ -53,7 +57,7 @@ pub fn extras(pool: [Candidate], chosen: [Candidate], budget: Size) -> List<Cand
 
       // At 0 a file changes no distance, and skipping those keeps a large set from taking
       // quadratic time.
-      if required > 0 { note_chosen(edit distances, file) }
+      if required > 0 { note_chosen(edit distances, distances[at].mask) }
     }
   }
 
@@ -63,8 +67,7 @@ pub fn extras(pool: [Candidate], chosen: [Candidate], budget: Size) -> List<Cand
 // The number of properties in which a file differs from the chosen file that's most like it.
 data Distance { mask: u32, to_nearest: Int = Property.all.size }
 
-fn note_chosen(edit distances: [Distance], file: Candidate) {
-  mask = mask_of(file.properties)
+fn note_chosen(edit distances: [Distance], mask: u32) {
   for edit distance in distances {
     distance.to_nearest = min(distance.to_nearest, (distance.mask ^ mask).count_ones())
   }

@@ -10,6 +10,7 @@ pub data Wanted {
   properties: List<Item> = [],
   required: List<Property> = [],
   forbid: List<Property> = [],
+  include: List<Text> = [],
   exclude: List<Text> = [],
   budget_bytes: Size,
 } where items_of(properties, required).size <= max_items, "can't have more than 32 different items"

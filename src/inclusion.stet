@@ -1,0 +1,33 @@
+// Finds the files that a request insists on, or the reason that it can't have them.
+import ./candidate { Candidate, is_drawn_from }
+import ./wanted { Wanted }
+
+// If several apply, the first of these is the one that's given.
+pub type Refusal = unknown_file(Text) | ruled_out(Text) | over_budget
+
+pub spec fn has_id(files: [Candidate], id: Str) -> Bool {
+  any file in files { file.id == id }
+}
+
+// Returns each file once, in the order given.
+pub fn included(library: [Candidate], wanted: Wanted) -> List<Candidate> {
+  claim if succeeds {
+    is_drawn_from(result, library)
+      and result.sum(file => file.bytes) <= wanted.budget_bytes
+      and (every id in wanted.include { has_id(result, id) })
+      and every file in result { wanted.include.has(file.id) and not wanted.rules_out(file) }
+  }
+
+  ids = Set.of(wanted.include)
+  by_id = Map.of(library.filter(file => ids.has(file.id)), file => (file.id, file))
+  var files = List<Candidate>()
+  for id in ids.keys() { files.push(by_id.get(id) else fail Refusal.unknown_file(id)) }
+
+  filter = wanted.filter()
+  for file in files {
+    if not filter.allows(file) { fail Refusal.ruled_out(file.id) }
+  }
+
+  if files.sum(file => file.bytes) > wanted.budget_bytes { fail Refusal.over_budget }
+  files
+}
