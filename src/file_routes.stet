@@ -135,6 +135,10 @@ fn download(_: SignedIn<Text>, edit out: http.Stream, request: Request, id: Str)
 fn delete(caller: SignedIn<Text>, request: Request, id: Str) -> Response {
   database.write(request, caller, (state, tx) => {
     if not state.files.has(id) { fail error.not_found() }
+    if state.is_in_a_set(id) {
+      fail error.conflict("a saved set has this file", code: "in_use")
+    }
+
     tx.allow_when_full()  // It adds rows to `discards`, but only to free far more.
     matches.forget(edit state, id, tx.now)
     state.matrices.remove(id)

@@ -24,6 +24,7 @@ import ./file_routes
 import ./match_routes
 import ./matches
 import ./selection_routes
+import ./set_routes
 import ./state { database }
 
 const store_options = saved_state.Options {
@@ -38,6 +39,7 @@ fn add_routes(edit router: http.Router<Text>) {
   file_routes.add_routes(edit router)
   match_routes.add_routes(edit router)
   selection_routes.add_routes(edit router)
+  set_routes.add_routes(edit router)
   router.background(() => matches.run_comparisons())
   router.background(() => matches.run_discards())
   router.health("/healthz", () => true)

@@ -63,6 +63,8 @@ test "only a maintainer may call" {
       expect stranger.post("/matrices?name=a.mtx", lower(), :text).status() == 401
       expect stranger.post("/selections", `{"budget_bytes":1}`).status() == 401
       expect stranger.delete("/matrices/{id}").status() == 401
+      expect stranger.put("/sets/a", `{"budget_bytes":1}`).status() == 401
+      expect stranger.get("/sets/a").status() == 401
       for path in ["", "/{id}", "/{id}/file", "/{id}/matches", "/{id}/renumberings/{id}"] {
         expect stranger.get("/matrices{path}").status() == 401
       }
@@ -73,7 +75,16 @@ test "only a maintainer may call" {
 test "a stranger can't tell what the library holds" {
   two_worlds.run(with_server, worlds => {
     guesser = as_user("bo").with_header("authorization", "Bearer a-guess")
-    _ = worlds.secretly(owner: ann(), outsiders: [guesser, anonymous()], () => upload(lower()))
+    _ = worlds.secretly(owner: ann(), outsiders: [guesser, anonymous()], () => {
+      _ = upload(lower())
+      ann().put("/sets/private", `{"budget_bytes":1000}`)
+    })
+
+    for outsider in [guesser, anonymous()] {
+      _ = outsider.delete("/matrices/{codec.hex(sha256.sha256(lower()))}")
+      _ = outsider.get("/sets/private")
+      _ = outsider.put("/sets/private", `{"budget_bytes":1000}`)
+    }
   })
 }
 
@@ -669,5 +680,77 @@ test "an include that can't be met gets the first error that applies to any of i
     expect error_of(ask(`"include": [A], "exclude": [A]`, 1000)) == "422 ruled_out"
     expect error_of(ask(`"include": [A], "forbid": ["diagonal"]`, 1000)) == "422 ruled_out"
     expect error_of(ask(`"include": [F], "exclude": [F]`, 1000)) == "422 unknown_file"
+  })
+}
+
+fn save(name: Str, members: Str, budget: Int = 1000) -> Reply {
+  ann().put("/sets/{name}", body_of("{members}, \"budget_bytes\": {budget}"))
+}
+
+fn Letter.delete(self) -> Reply { ann().delete("/matrices/{@id()}") }
+
+fn Letter.downloads(self) -> Bool { ann().get("/matrices/{@id()}/file").body == @text() }
+
+test "a saved set stays the same, and keeps its files, until it's replaced" {
+  with_a_to_e(() => {
+    saved = save("cholesky", cholesky)
+    expect saved.status() == 201 and summary(saved) == `AC 140 ["wide"]`
+    expect saved.text_at("name") == "cholesky" and saved.text_at("saved_by") == "ann"
+    expect saved.json_at("files") == ask(cholesky, 1000).json_at("files")
+
+    Letter.f.add()
+    wait(1h)
+    power_loss()
+    start([])
+    expect ann().get("/sets/cholesky").body == saved.body
+    expect error_of(Letter.a.delete()) == "409 in_use" and Letter.a.downloads()
+    expect Letter.e.delete().status() == 204
+
+    expect error_of(save("cholesky", `"include": [C]`, 75)) == "422 over_budget"
+    expect save("cholesky", `"properties": [[]]`).status() == 400
+    expect ann().get("/sets/cholesky").body == saved.body
+
+    replaced = save("cholesky", cholesky + `, "exclude": [A]`)
+    expect replaced.status() == 200 and summary(replaced) == `FC 134 ["wide"]`
+    expect replaced.text_at("saved_at") > saved.text_at("saved_at")
+    expect Letter.a.delete().status() == 204
+    expect ann().get("/sets/cholesky").body == replaced.body
+  })
+}
+
+test "a saved set's request can be sent again" {
+  with_a_to_e(() => {
+    saved = save(
+      "all",
+      `"properties": [["tall"], "wide"], "require": ["real"], "forbid": ["large"], "include": [E, E], "exclude": [B, "\u00e9\n"]`,
+    )
+    expect summary(saved) == `EDA 200 [["tall"]]`
+    expect summary(ann().post("/selections", saved.json_at("request"))) == summary(saved)
+    expect ann().put("/sets/all", saved.json_at("request")).json_at("request")
+      == saved.json_at("request")
+  })
+}
+
+test "a set's name has 1 to 64 ASCII letters, digits, hyphens or underscores" {
+  with_server(() => {
+    for name in ["a", "A", "az-AZ_09", "n".repeat(64)] {
+      expect save(name, cholesky).status() == 201
+    }
+
+    for name in ["", "a.b", "a%20b", "a/b", "%C3%A9", "n".repeat(65), "n".repeat(4_000)] {
+      expect save(name, cholesky).status() == 400
+      expect ann().get("/sets/{name}").status() == 404
+    }
+  })
+}
+
+test "a save that's repeated with its idempotency key gets the first reply" {
+  with_a_to_e(() => {
+    repeating = ann().with_header("idempotency-key", "a-key-for-one-save")
+    body = body_of(`"include": [B], "budget_bytes": 70`)
+    first = repeating.put("/sets/bug", body)
+    expect save("bug", cholesky).status() == 200 and Letter.b.delete().status() == 204
+    expect repeating.put("/sets/bug", body).body == first.body
+    expect summary(ann().get("/sets/bug")) == `AC 140 ["wide"]`
   })
 }

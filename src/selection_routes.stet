@@ -29,7 +29,7 @@ fn select(_: SignedIn<Text>, request: Request, wanted: Wanted) -> Response {
 // Like the server's other errors, but with room for an id that the caller wrote.
 data Refused is Json { error: Text, message: Text, id: Text? = none }
 
-fn refuse(why: Refusal) -> Response {
+pub fn refuse(why: Refusal) -> Response {
   refused = match why {
     :unknown_file(id) => Refused { error: "unknown_file", message: "{id} isn't stored", id }
     :ruled_out(id) => Refused {
@@ -48,7 +48,7 @@ fn refuse(why: Refusal) -> Response {
 
 // These claims are about the stored files and the request itself, so they also cover what
 // `selection.select` is given.
-fn select_from(state: State, wanted: Wanted) -> Selection {
+pub fn select_from(state: State, wanted: Wanted) -> Selection {
   claim if succeeds {
     result.answers(wanted) and result.files.all_distinct(file => file.id)
   }
@@ -89,7 +89,7 @@ spec fn stands_for(file: Candidate, stored: StoredFile) -> Bool {
     and file.fingerprint == stored.analysis.fingerprint
 }
 
-fn candidate_for(id: Str, file: StoredFile) -> Candidate {
+pub fn candidate_for(id: Str, file: StoredFile) -> Candidate {
   claim result.id == id and stands_for(result, file)
 
   Candidate {

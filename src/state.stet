@@ -4,6 +4,7 @@ import server/saved_state { Tx }
 import server/store
 import ./analysis { Analysis }
 import ./evidence { Evidence }
+import ./item { Item }
 import ./parsed { Parsed }
 
 // The SHA-256 of a file's bytes, in hex.
@@ -43,6 +44,25 @@ DiscardIndexes is store.Indexes<Pair, Moment> {
   fn add_keys(edit self, _pair: Pair, discarded_at: Moment) { @due.add(discarded_at) }
 }
 
+pub type SetName = Text
+  where 1 <= it.size <= 64 and it.bytes.all(c => c.is_letter() or c.is_digit() or c is '-' | '_')
+
+pub data SavedSet {
+  saved_by: Text,
+  saved_at: Moment,
+  files: List<FileId>,
+  uncovered: List<Item>,
+  request: Text,  // The JSON that was sent.
+}
+
+pub data SetIndexes { file: store.Index<FileId> }
+
+SetIndexes is store.Indexes<Text, SavedSet> {
+  fn add_keys(edit self, _name: Text, set: SavedSet) {
+    for id in set.files { @file.add(id) }
+  }
+}
+
 pub type State {
   pub files: store.Table<FileId, StoredFile, store.InMemory, FileIndexes> = store.Table(),
 
@@ -57,9 +77,13 @@ pub type State {
 
   // The pairs that have lost a file, and whose renumberings are waiting to be removed.
   pub discards: store.Table<Pair, Moment, store.InMemory, DiscardIndexes> = store.Table(),
+
+  pub sets: store.Table<Text, SavedSet, store.InMemory, SetIndexes> = store.Table(),
 }
 
 pub State is store.Tables
+
+pub fn State.is_in_a_set(self, id: Str) -> Bool { @sets.count_by(it => it.file, id) > 0 }
 
 // Whether these are two stored files with the same fingerprint.
 pub spec fn State.are_alike(self, a: Str, b: Str) -> Bool {
@@ -91,7 +115,7 @@ pub State is saved_state.Stored {
 
   fn rules(before: State, after: State, edit tx: Tx) {
     // A new table won't compile until it's listed here.
-    State { files, matrices, verdicts, renumberings, discards } = after
+    State { files, matrices, verdicts, renumberings, discards, sets } = after
 
     are_intact = files.all_changes(before.files, (id, old_file, new_file) => {
       file = new_file else return true
@@ -134,6 +158,18 @@ pub State is saved_state.Stored {
     })
 
     tx.guard_rule("a renumbering comes with its verdict, and goes only after it", follow_verdicts)
+
+    are_stored = sets.all_changes(before.sets, (_, _, row) => {
+      set = row else return true
+      set.files.all(id => files.has(id))
+    })
+      and files.all_changes(
+        before.files,
+        (id, _, file) => file is not none or not after.is_in_a_set(id),
+      )
+
+    kept_stored = tx.keeps_rule("a saved set's files are all stored", are_stored)
+    proved require kept_stored
 
     if not tx.skips_proof {
       proved require if before.is_valid() { after.is_valid() and follow_verdicts }

@@ -1,18 +1,20 @@
 // These tests break each rule in `State.rules` on purpose. The routes never do, so nothing else
 // would notice if a rule were weakened or removed.
-import ./stored { add_file, evidence_in, examined, id_of, pair_for, stored_file }
+import ./stored { add_file, evidence_in, examined, id_of, pair_for, saved_set, stored_file }
 
 const a = "1 2 3"
 const b = "2 3 1"
 const c = "3 1 2"
 const alone = "5"
+const in_a_set = "6"
 const unrelated = "7"
 
-// The name of the rule that refuses this edit of a library that holds `a`, `b`, `c` and `alone`.
-// Only `a` and `b` have been compared.
+// The name of the rule that refuses this edit of a library that holds `a`, `b`, `c`, `alone` and
+// `in_a_set`. Only `a` and `b` have been compared.
 fn refusal(make_edit: fn(edit State)) -> Text? {
   var before = State {}
-  for cells in [a, b, c, alone] { add_file(edit before, cells) }
+  for cells in [a, b, c, alone, in_a_set] { add_file(edit before, cells) }
+  before.sets.put("kept", saved_set([id_of(in_a_set)]))
   for pair in [pair_for(a, c), pair_for(b, c)] { before.verdicts.put(pair, :pending) }
   mark_duplicates(edit before, pair_for(a, b), evidence_in(before, pair_for(a, b)))
 
@@ -85,5 +87,16 @@ test "a change adds or removes at most one renumbering" {
     for pair in [pair_for(a, c), pair_for(b, c)] {
       mark_duplicates(edit state, pair, evidence_in(state, pair))
     }
+  })
+}
+
+test "a saved set's files are all stored" {
+  rule = "a saved set's files are all stored"
+  name = each("kept", "new")
+  expect refusal(state => state.sets.put(name, saved_set([id_of(a), id_of(b)]))) is none
+  expect rule == refusal(state => state.sets.put(name, saved_set([id_of(a), id_of(unrelated)])))
+  expect rule == refusal(state => {
+    state.files.remove(id_of(in_a_set))
+    state.matrices.remove(id_of(in_a_set))
   })
 }

@@ -2,7 +2,7 @@
 import server/attachments
 import ./grids { file_text, matrix_of }
 import ./parsed { Examined, examine }
-import ./state { FileId, Pair, State, StoredFile, pair_of }
+import ./state { FileId, Pair, SavedSet, State, StoredFile, pair_of }
 import ./evidence { Evidence, Operands }
 
 pub fn examined(cells: Str) -> Examined {
@@ -34,4 +34,8 @@ pub fn evidence_in(state: State, pair: Pair) -> Evidence {
   operands = Operands.load(state, pair) else panic("both are stored")
   :found(checked) = operands.compare() else panic("they're duplicates")
   checked
+}
+
+pub fn saved_set(ids: [FileId]) -> SavedSet {
+  SavedSet { saved_by: "ann", saved_at: Moment.epoch(), files: ids, uncovered: [], request: "" }
 }

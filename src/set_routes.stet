@@ -1,0 +1,75 @@
+// The routes that save, show and remove named sets.
+import error
+import json { Json }
+import server/http { Request, Response, SignedIn }
+import server/verbs { Verbs }
+import ./candidate { Candidate }
+import ./inclusion { Refusal }
+import ./item { Item }
+import ./selection_routes { refuse, select_from, selecting }
+import ./sets
+import ./state { database, SavedSet, SetName, State }
+import ./wanted { Wanted }
+
+pub fn add_routes(edit router: http.Router<Text>) {
+  // With `*`, a name that's empty or has a slash gets 400 like any other bad one.
+  router.with(selecting, group => group.write("PUT /sets/*", save))
+  router.read("GET /sets/*", show)
+}
+
+data Shown is Json {
+  name: Text,
+  saved_by: Text,
+  saved_at: Moment,
+  files: List<Candidate>,
+  total_bytes: Int,
+  uncovered: List<Item>,
+  request: json.RawJson,
+}
+
+fn shown(state: State, name: Str) -> Shown {
+  set = error.found(state.sets.get(name))
+  chosen = sets.selection_in(state, set)
+  Shown {
+    name,
+    saved_by: set.saved_by,
+    saved_at: set.saved_at,
+    files: chosen.files,
+    total_bytes: chosen.total_bytes,
+    uncovered: chosen.uncovered,
+    request: json.RawJson.read_json(set.request) else panic("it was read as JSON"),
+  }
+}
+
+fn save(
+  caller: SignedIn<Text>,
+  request: Request,
+  path: http.Rest,
+  body: http.Later<Wanted>,
+  as_written: http.Later<json.Doc>,
+) -> Response {
+  name = SetName.of(path.text)
+    else fail error.bad_request("a name has 1 to 64 ASCII letters, digits, hyphens or underscores")
+  (wanted, written) = (body.read(), as_written.read().json())
+
+  // A refusal is left to the write, so that a repeated idempotency key gets its first reply.
+  proposed =
+    database.read(request, state => some(select_from(state, wanted)) catch Refusal(_) { none })
+  database.write(request, caller, (state, tx) => {
+    chosen = sets.up_to_date(state, wanted, proposed) catch Refusal(why) { return refuse(why) }
+    is_new = not state.sets.has(name)
+    state.sets.put(name, SavedSet {
+      saved_by: tx.user_id,
+      saved_at: tx.now,
+      files: chosen.files.map(file => file.id),
+      uncovered: chosen.uncovered,
+      request: written,
+    })
+
+    http.json_of(if is_new { 201 } else { 200 }, shown(state, name))
+  })
+}
+
+fn show(_: SignedIn<Text>, request: Request, path: http.Rest) -> Shown {
+  database.read(request, state => shown(state, path.text))
+}
