@@ -64,7 +64,8 @@ test "only a maintainer may call" {
       expect stranger.post("/selections", `{"budget_bytes":1}`).status() == 401
       expect stranger.delete("/matrices/{id}").status() == 401
       expect stranger.put("/sets/a", `{"budget_bytes":1}`).status() == 401
-      expect stranger.get("/sets/a").status() == 401
+      expect stranger.get("/sets/a").status() == 401 and stranger.get("/sets").status() == 401
+      expect stranger.delete("/sets/a").status() == 401
       for path in ["", "/{id}", "/{id}/file", "/{id}/matches", "/{id}/renumberings/{id}"] {
         expect stranger.get("/matrices{path}").status() == 401
       }
@@ -83,6 +84,7 @@ test "a stranger can't tell what the library holds" {
     for outsider in [guesser, anonymous()] {
       _ = outsider.delete("/matrices/{codec.hex(sha256.sha256(lower()))}")
       _ = outsider.get("/sets/private")
+      _ = outsider.delete("/sets/private")
       _ = outsider.put("/sets/private", `{"budget_bytes":1000}`)
     }
   })
@@ -704,6 +706,7 @@ test "a saved set stays the same, and keeps its files, until it's replaced" {
     start([])
     expect ann().get("/sets/cholesky").body == saved.body
     expect error_of(Letter.a.delete()) == "409 in_use" and Letter.a.downloads()
+    expect ann().get("/sets?file={Letter.a.id()}").body == `{"sets":["cholesky"]}`
     expect Letter.e.delete().status() == 204
 
     expect error_of(save("cholesky", `"include": [C]`, 75)) == "422 over_budget"
@@ -740,7 +743,10 @@ test "a set's name has 1 to 64 ASCII letters, digits, hyphens or underscores" {
     for name in ["", "a.b", "a%20b", "a/b", "%C3%A9", "n".repeat(65), "n".repeat(4_000)] {
       expect save(name, cholesky).status() == 400
       expect ann().get("/sets/{name}").status() == 404
+      expect ann().delete("/sets/{name}").status() == 404
     }
+
+    expect ann().get("/sets").body == `{"sets":["A","a","az-AZ_09","` + "n".repeat(64) + `"]}`
   })
 }
 
@@ -752,5 +758,27 @@ test "a save that's repeated with its idempotency key gets the first reply" {
     expect save("bug", cholesky).status() == 200 and Letter.b.delete().status() == 204
     expect repeating.put("/sets/bug", body).body == first.body
     expect summary(ann().get("/sets/bug")) == `AC 140 ["wide"]`
+  })
+}
+
+test "a file can be deleted once the last set that has it is" {
+  with_a_to_e(() => {
+    Letter.f.add()
+    expect summary(save("cholesky", cholesky + `, "exclude": [A]`)) == `FC 134 ["wide"]`
+    bug = save("Bug-17", `"include": [C]`, 76)
+    expect bug.status() == 201 and summary(bug) == "C 76 []"
+    for query in ["", "?file={Letter.c.id()}"] {
+      expect ann().get("/sets{query}").body == `{"sets":["Bug-17","cholesky"]}`
+    }
+
+    for id in [Letter.a.id(), "", "unknown"] {
+      expect ann().get("/sets?file={id}").body == `{"sets":[]}`
+    }
+
+    expect ann().delete("/sets/cholesky").status() == 204 and Letter.f.downloads()
+    expect ann().get("/sets/cholesky").status() == 404
+    expect ann().delete("/sets/cholesky").status() == 404
+    expect Letter.f.delete().status() == 204 and error_of(Letter.c.delete()) == "409 in_use"
+    expect ann().delete("/sets/Bug-17").status() == 204 and Letter.c.delete().status() == 204
   })
 }

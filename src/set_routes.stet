@@ -1,4 +1,4 @@
-// The routes that save, show and remove named sets.
+// The routes that save, show, list and remove named sets.
 import error
 import json { Json }
 import server/http { Request, Response, SignedIn }
@@ -15,6 +15,8 @@ pub fn add_routes(edit router: http.Router<Text>) {
   // With `*`, a name that's empty or has a slash gets 400 like any other bad one.
   router.with(selecting, group => group.write("PUT /sets/*", save))
   router.read("GET /sets/*", show)
+  router.write("DELETE /sets/*", delete)
+  router.read("GET /sets", list)
 }
 
 data Shown is Json {
@@ -72,4 +74,25 @@ fn save(
 
 fn show(_: SignedIn<Text>, request: Request, path: http.Rest) -> Shown {
   database.read(request, state => shown(state, path.text))
+}
+
+fn delete(caller: SignedIn<Text>, request: Request, path: http.Rest) -> Response {
+  database.write(request, caller, (state, _) => {
+    if not state.sets.has(path.text) { fail error.not_found() }
+    state.sets.remove(path.text)
+    http.empty(204)
+  })
+}
+
+// An empty `file` is an id that no set has, and not a request for them all.
+data Listing { file: Text? }
+Listing is http.Query { null_is_none = false }
+
+data Names is Json { sets: List<Text> }
+
+fn list(_: SignedIn<Text>, request: Request, listing: Listing) -> Names {
+  database.read(request, state => {
+    id = listing.file else return Names { sets: state.sets.all().keys() }
+    Names { sets: state.sets.all_with_key(it => it.file, id).keys() }
+  })
 }
