@@ -782,3 +782,15 @@ test "a file can be deleted once the last set that has it is" {
     expect ann().delete("/sets/Bug-17").status() == 204 and Letter.c.delete().status() == 204
   })
 }
+
+test "there may be 100 sets, even if two saves want the last place, and one can then be replaced" {
+  set_time_limit(120s)
+  with_server(() => {
+    for at in 0..99 { expect save("{at}", cholesky).status() == 201 }
+    replies = simulate(only: [], () => tasks.map_index(2, at => save("last-{at}", cholesky)))
+    expect replies.map(reply => reply.status()).sorted() == [201, 409]
+    expect error_of(save("more", cholesky)) == "409 too_many_sets"
+    expect save("0", cholesky).status() == 200 and ann().get("/sets").int_at("sets.size") == 100
+    expect ann().delete("/sets/0").status() == 204 and save("more", cholesky).status() == 201
+  })
+}

@@ -8,7 +8,7 @@ import ./inclusion { Refusal }
 import ./item { Item }
 import ./selection_routes { refuse, select_from, selecting }
 import ./sets
-import ./state { database, SavedSet, SetName, State }
+import ./state { database, SetName, State }
 import ./wanted { Wanted }
 
 pub fn add_routes(edit router: http.Router<Text>) {
@@ -60,14 +60,7 @@ fn save(
   database.write(request, caller, (state, tx) => {
     chosen = sets.up_to_date(state, wanted, proposed) catch Refusal(why) { return refuse(why) }
     is_new = not state.sets.has(name)
-    state.sets.put(name, SavedSet {
-      saved_by: tx.user_id,
-      saved_at: tx.now,
-      files: chosen.files.map(file => file.id),
-      uncovered: chosen.uncovered,
-      request: written,
-    })
-
+    sets.save(edit state, tx, name, chosen, written)
     http.json_of(if is_new { 201 } else { 200 }, shown(state, name))
   })
 }

@@ -1,12 +1,17 @@
 // Saves a selection under a name, and reads it back.
+import error
+import server/saved_state { Tx }
 import ./candidate { Candidate }
 import ./selection { Selection }
 import ./selection_routes { candidate_for, select_from }
-import ./state { SavedSet, State }
+import ./state { SavedSet, SetName, State }
 import ./wanted { Wanted }
 
+const max_sets = 100
+const max_files_per_set = 10_000
+
 // `proposed` was selected before this change began, so that other writers didn't wait for it. If it
-// has lost a file since then, the set is selected again.
+// has lost a file since then, or there's none, the set is selected again.
 pub fn up_to_date(state: State, wanted: Wanted, take proposed: Selection?) -> Selection {
   if proposed is some(chosen) and chosen.files.all(file => is_stored(state, file)) { return chosen }
   select_from(state, wanted)
@@ -14,6 +19,27 @@ pub fn up_to_date(state: State, wanted: Wanted, take proposed: Selection?) -> Se
 
 fn is_stored(state: State, file: Candidate) -> Bool {
   state.files.get(file.id) is some(stored) and candidate_for(file.id, stored) == file
+}
+
+pub fn save(edit state: State, tx: Tx, name: SetName, chosen: Selection, request: Str) {
+  if state.sets.size() >= max_sets and not state.sets.has(name) {
+    fail error.conflict("{max_sets} sets are already saved", code: "too_many_sets")
+  }
+
+  if chosen.files.size > max_files_per_set {
+    fail error.conflict(
+      "the set would have {chosen.files.size} files, and the limit is {max_files_per_set}",
+      code: "too_many_files",
+    )
+  }
+
+  state.sets.put(name, SavedSet {
+    saved_by: tx.user_id,
+    saved_at: tx.now,
+    files: chosen.files.map(file => file.id),
+    uncovered: chosen.uncovered,
+    request,
+  })
 }
 
 pub fn selection_in(state: State, set: SavedSet) -> Selection {
