@@ -548,10 +548,11 @@ test "the disk that a duplicate takes depends on its entries, and not on its sha
   })
 }
 
-fn set_up_library(_name: Str) -> Customer {
+fn set_up_library(name: Str) -> Customer {
   (a, b) = (add_grid(original), add_grid(reordered))
   wait(1s)
   expect ann().get("/matrices/{a}/renumberings/{b}").status() == 200
+  expect ann().put("/sets/{name}", `{"properties":[["wide"]],"budget_bytes":1000}`).status() == 201
   Customer { people: [ann()] }
 }
 
@@ -792,5 +793,86 @@ test "there may be 100 sets, even if two saves want the last place, and one can 
     expect error_of(save("more", cholesky)) == "409 too_many_sets"
     expect save("0", cholesky).status() == 200 and ann().get("/sets").int_at("sets.size") == 100
     expect ann().delete("/sets/0").status() == 204 and save("more", cholesky).status() == 201
+  })
+}
+
+// The set's files can all be downloaded, and it's listed under just those.
+fn expect_whole(name: Str) {
+  letters = summary(ann().get("/sets/{name}")).cut(' ').0.lower_ascii()
+  for letter in Letter.all {
+    is_in_set = letters.contains(letter.name)
+    expect ann().get("/sets?file={letter.id()}").contains("\"{name}\"") == is_in_set
+    if is_in_set {
+      expect letter.downloads() and error_of(letter.delete()) == "409 in_use"
+    }
+  }
+}
+
+test "if a file is deleted as a set is saved, the set has it or is selected without it" {
+  set_time_limit(120s)
+  with_a_to_e(() => {
+    is_included = each(false, true)
+    members = if is_included { cholesky + `, "include": [C]` } else { cholesky }
+    replies = simulate(only: [], () => tasks.map_index(2, caller => {
+      if caller == 0 { Letter.c.delete() } else { save("raced", members) }
+    }))
+
+    (deletion, saved) = (replies[0], replies[1])
+    if deletion.status() != 204 {
+      expect error_of(deletion) == "409 in_use"
+      expect summary(saved) == if is_included { `CA 140 ["wide"]` } else { `AC 140 ["wide"]` }
+    } else if is_included {
+      expect error_of(saved) == "422 unknown_file" and ann().get("/sets/raced").status() == 404
+      return
+    } else {
+      expect summary(saved) == `AE 142 ["wide"]`
+    }
+
+    wait(48h)
+    expect ann().get("/sets/raced").body == saved.body
+    expect_whole("raced")
+  })
+}
+
+test "of two saves under one new name, one adds the set and the other replaces it" {
+  with_a_to_e(() => {
+    requests = [cholesky, `"require": ["wide"]`]
+    replies = simulate(only: [], () => tasks.map_index(2, at => save("shared", requests[at])))
+    expect replies.map(reply => reply.status()).sorted() == [200, 201]
+    expect ann().get("/sets/shared").body
+      == replies.first_where(reply => reply.status() == 200)?.body
+    expect_whole("shared")
+  })
+}
+
+test "whatever fails, a set is replaced wholly or not at all, and keeps its files" {
+  set_time_limit(120s)
+  with_a_to_e(() => {
+    first = save("kept", cholesky)
+    second = simulate(() => {
+      replacing = save("kept", cholesky + `, "exclude": [A, C]`)
+      _ = Letter.a.delete()
+      replacing
+    })
+
+    found = ann().get("/sets/kept")
+    if second.end is :status(200) { expect found.body == second.body }
+    expect found.body == first.body or summary(found) == `E 78 ["wide","diagonal"]`
+    expect_whole("kept")
+  })
+}
+
+test "whatever fails, a set is deleted wholly or not at all" {
+  set_time_limit(120s)
+  with_a_to_e(() => {
+    saved = save("going", cholesky)
+    deletion = simulate(() => ann().delete("/sets/going"))
+    found = ann().get("/sets/going")
+    if deletion.end is :status(204) or found.status() != 200 {
+      expect found.status() == 404 and Letter.a.downloads() and Letter.a.delete().status() == 204
+    } else {
+      expect found.body == saved.body
+      expect_whole("going")
+    }
   })
 }
