@@ -18,10 +18,26 @@ pub fn included(library: [Candidate], wanted: Wanted) -> List<Candidate> {
       and every file in result { wanted.include.has(file.id) and not wanted.rules_out(file) }
   }
 
+  // Nothing is refused without its reason.
+  claim if fails Refusal(why) {
+    match why {
+      :unknown_file(id) => wanted.include.has(id) and not has_id(library, id)
+      :ruled_out(id) => wanted.include.has(id)
+        and any file in library { file.id == id and wanted.rules_out(file) }
+      :over_budget => not wanted.include.is_empty()
+    }
+  }
+
   ids = Set.of(wanted.include)
   by_id = Map.of(library.filter(file => ids.has(file.id)), file => (file.id, file))
   var files = List<Candidate>()
-  for id in ids.keys() { files.push(by_id.get(id) else fail Refusal.unknown_file(id)) }
+  in_order = ids.keys()
+  for done, id in in_order {
+    invariant files.size == done
+      and every at, file in files { file.id == in_order[at] and library.has(file) }
+
+    files.push(by_id.get(id) else fail Refusal.unknown_file(id))
+  }
 
   filter = wanted.filter()
   for file in files {

@@ -1,6 +1,6 @@
 // One thing that a set is asked to cover: a property, or several that a single file has to have.
 import json { Json }
-import ./candidate { Candidate, has_bit, mask_of }
+import ./candidate { Candidate, comparing_masks, has_bit, mask_of }
 import ./properties { Property }
 
 pub type Combination = List<Property> where not it.is_empty(), "can't be an empty list"
@@ -27,6 +27,12 @@ pub spec fn Item.is_same_as(self, other: Item) -> Bool {
 
 pub fn Item.mask(self) -> u32 {
   claim every property: Property { has_bit(result, property) == @names(property) }
+  claim every file: Candidate { file.has_all(result) == @is_covered_by(file) } by {
+    match self {
+      :one(only) => comparing_masks(file.properties, [only])
+      :all(listed) => comparing_masks(file.properties, listed)
+    }
+  }
 
   match self {
     :one(only) => mask_of([only])
@@ -42,7 +48,13 @@ pub fn distinct(items: [Item]) -> List<Item> {
   }
 
   var kept = List<Item>(), masks = Set<u32>()
-  for item in items {
+  for at, item in items {
+    invariant every mask in masks {
+      any other in kept { other.mask() == mask }
+    }
+
+    invariant every earlier in items[..at] { masks.has(earlier.mask()) }
+
     if masks.has(item.mask()) { continue }
     masks.add(item.mask())
     kept.push(item)

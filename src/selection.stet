@@ -1,6 +1,6 @@
 // Selects a test set within a download budget.
 import json { Json }
-import ./candidate { Candidate, includes, is_drawn_from, mask_of }
+import ./candidate { Candidate, comparing_masks, includes, is_drawn_from, mask_of }
 import ./cover
 import ./inclusion { has_id }
 import ./item { Item }
@@ -30,10 +30,7 @@ pub spec fn Selection.answers(self, wanted: Wanted) -> Bool {
 pub spec fn Selection.has_considered(self, file: Candidate, wanted: Wanted) -> Bool {
   if not wanted.rules_out(file) and file.bytes <= wanted.budget_bytes - @total_bytes {
     (every item in @uncovered { not item.is_covered_by(file) })
-      and if wanted.requested().is_empty()
-          or any item in wanted.requested() { item.is_covered_by(file) } {
-            variety.has_match(@files, file)
-          }
+      and if wanted.asks_for(file) { variety.has_match(@files, file) }
   }
 }
 
@@ -43,34 +40,157 @@ pub fn select(library: [Candidate], wanted: Wanted) -> Selection {
     result.answers(wanted) and is_drawn_from(result.files, library)
   }
 
-  claim if succeeds {
+  claim if succeeds and library.all_distinct(file => file.id) {
     every file in library { result.has_considered(file, wanted) }
   }
 
   included = inclusion.included(library, wanted)
-  (items, filter, taken) = (wanted.items(), wanted.filter(), Set.of(wanted.include))
-  masks = items.map(item => item.mask())
-  pool = library.filter(
-    file => filter.allows(file) and not taken.has(file.id) and is_relevant(file, masks)
-  )
-
-  // Any allowed file covers what's required, and if nothing else is chosen, variety starts with the
-  // smallest. Leaving those items out keeps the cover's plans for the 12 that it promises.
-  open = missed_by(included, items).map(item => item.mask())
-  to_cover = open.filter(mask => not includes(filter.required, mask))
-  chosen = included + cover.choose(pool, to_cover, wanted.budget_bytes - size_of(included))
+  pool = pool_for(library, wanted)
+  to_cover = left_to_cover(included, wanted)
+  covering = cover.choose(pool, to_cover, wanted.budget_bytes - size_of(included))
+  spec chosen_first = included
+  spec chosen_next = covering
+  chosen = included + covering
+  prove is_drawn_from(chosen, library)
   files = chosen + variety.extras(pool, chosen, wanted.budget_bytes - size_of(chosen))
-  Selection { total_bytes: size_of(files), uncovered: missed_by(files, items), files }
+  prove is_drawn_from(files, library)
+  prove every file in files { not wanted.rules_out(file) }
+  prove every id in wanted.include { has_id(files, id) }
+  prove every file in chosen_first { files.has(file) }
+  prove every file in chosen_next { files.has(file) }
+
+  selected = Selection {
+    total_bytes: size_of(files),
+    uncovered: missed_by(files, wanted.items()),
+    files,
+  }
+
+  proof names_what_it_misses(selected, wanted.items(), wanted.requested())
+  prove every item in selected.uncovered {
+    every file in pool {
+      file.bytes > wanted.budget_bytes - selected.total_bytes or not item.is_covered_by(file)
+    }
+  } by {
+    spec mask = item.mask()
+    if to_cover.has(mask) {
+      prove every other in chosen_next { not other.has_all(mask) }
+      prove selected.total_bytes
+        >= chosen_first.sum(other => other.bytes) + chosen_next.sum(other => other.bytes)
+      prove file.bytes > wanted.budget_bytes - selected.total_bytes or not file.has_all(mask)
+    } else {
+      prove every other in chosen_first { not item.is_covered_by(other) }
+      prove every other in selected.files { item.is_covered_by(other) }
+      prove not variety.has_match(selected.files, file)
+    }
+  }
+
+  prove if library.all_distinct(file => file.id) {
+    every file in library {
+      if wanted.include.has(file.id) { selected.files.has(file) }
+    }
+  }
+
+  prove every item in selected.uncovered {
+    every file in library {
+      if item.is_covered_by(file) { wanted.asks_for(file) and not selected.files.has(file) }
+    }
+  }
+
+  selected
+}
+
+proof fn names_what_it_misses(selected: Selection, items: [Item], requested: [Item]) {
+  require every item in requested {
+    any kept in items { kept.is_same_as(item) }
+  }
+
+  require every item in items { selected.covers(item) or selected.uncovered.has(item) }
+  claim every item in requested {
+    selected.covers(item) or any named in selected.uncovered { named.is_same_as(item) }
+  }
 }
 
 fn size_of(files: [Candidate]) -> Int { files.sum(file => file.bytes) }
 
+// The files that may join the included ones.
+fn pool_for(library: [Candidate], wanted: Wanted) -> List<Candidate> {
+  claim every file in result {
+    library.has(file) and not wanted.rules_out(file) and not wanted.include.has(file.id)
+  }
+
+  claim every file in library {
+    if not wanted.rules_out(file) and not wanted.include.has(file.id) and wanted.asks_for(file) {
+      result.has(file)
+    }
+  }
+
+  (filter, taken) = (wanted.filter(), Set.of(wanted.include))
+  items = wanted.items()
+  masks = items.map(item => item.mask())
+  prove every file in library {
+    if wanted.asks_for(file) { is_relevant(file, masks) }
+  } by {
+    if wanted.requested().first_where(item => item.is_covered_by(file)) is some(item) {
+      if items.first_where(kept => kept.is_same_as(item)) is some(kept) {
+        prove kept.is_covered_by(file)
+        prove masks.has(kept.mask()) and file.has_all(kept.mask())
+      }
+    } else {
+      prove items.is_empty() by {
+        if not items.is_empty() { prove wanted.requested().has(items[0]) }
+      }
+    }
+  }
+
+  library.filter(
+    file => filter.allows(file) and not taken.has(file.id) and is_relevant(file, masks)
+  )
+}
+
 fn is_relevant(file: Candidate, masks: [u32]) -> Bool {
+  claim result == (masks.is_empty() or any mask in masks { file.has_all(mask) })
+
   has = mask_of(file.properties)
   masks.is_empty() or masks.any(mask => includes(has, mask))
 }
 
+// Any allowed file covers what's required, and if nothing else is chosen, variety starts with the
+// smallest. Leaving those items out keeps the cover's plans for the 12 that it promises.
+fn left_to_cover(included: [Candidate], wanted: Wanted) -> List<u32> {
+  claim result.size <= 32
+  claim every item in wanted.items() {
+    result.has(item.mask())
+      or (any file in included { item.is_covered_by(file) })
+      or every file: Candidate { wanted.rules_out(file) or item.is_covered_by(file) }
+  }
+
+  required = mask_of(wanted.required)
+  open = missed_by(included, wanted.items()).map(item => item.mask())
+  prove every file: Candidate { wanted.rules_out(file) or file.has_all(required) } by {
+    comparing_masks(file.properties, wanted.required)
+  }
+
+  prove every item in wanted.items() {
+    if includes(required, item.mask()) {
+      every file: Candidate { wanted.rules_out(file) or item.is_covered_by(file) }
+    }
+  } by {
+    prove every other: Candidate { wanted.rules_out(other) or other.has_all(item.mask()) }
+  }
+
+  prove every item in wanted.items() {
+    open.has(item.mask()) or any file in included { item.is_covered_by(file) }
+  }
+
+  open.filter(mask => not includes(required, mask))
+}
+
 fn missed_by(files: [Candidate], items: [Item]) -> List<Item> {
+  claim result.size <= items.size
+  claim every item: Item {
+    result.has(item) == (items.has(item) and every file in files { not item.is_covered_by(file) })
+  }
+
   had = files.map(file => mask_of(file.properties))
   items.filter(item => {
     mask = item.mask()

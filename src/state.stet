@@ -59,6 +59,8 @@ pub data SetIndexes { file: store.Index<FileId> }
 
 SetIndexes is store.Indexes<Text, SavedSet> {
   fn add_keys(edit self, _name: Text, set: SavedSet) {
+    claim every id: Text { @file.has(id) == ((old @file).has(id) or set.files.has(id)) }
+
     for id in set.files { @file.add(id) }
   }
 }
@@ -83,7 +85,11 @@ pub type State {
 
 pub State is store.Tables
 
-pub fn State.is_in_a_set(self, id: Str) -> Bool { @sets.count_by(it => it.file, id) > 0 }
+pub fn State.is_in_a_set(self, id: Str) -> Bool {
+  claim result == any name: Text { @sets.row(name) is some(set) and set.files.has(id) }
+
+  @sets.count_by(it => it.file, id) > 0
+}
 
 // Whether these are two stored files with the same fingerprint.
 pub spec fn State.are_alike(self, a: Str, b: Str) -> Bool {
@@ -105,7 +111,16 @@ pub spec fn State.is_valid(self) -> Bool {
   }
 }
 
-pub proof fn new_state_is_valid() { claim State {}.is_valid() }
+// This holds of every library too, since none had a set before it was proved.
+pub spec fn State.has_whole_sets(self) -> Bool {
+  every name: Text {
+    if @sets.row(name) is some(set) {
+      every id in set.files { @files.row(id) is not none }
+    }
+  }
+}
+
+pub proof fn new_state_is_valid() { claim State {}.is_valid() and State {}.has_whole_sets() }
 
 pub const database = saved_state.Database<State>.new()
 
@@ -173,6 +188,7 @@ pub State is saved_state.Stored {
 
     if not tx.skips_proof {
       proved require if before.is_valid() { after.is_valid() and follow_verdicts }
+      proved require if before.has_whole_sets() { after.has_whole_sets() }
     }
   }
 }

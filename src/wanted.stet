@@ -1,6 +1,6 @@
 // What a maintainer asks of a test set.
 import json { Json }
-import ./candidate { Candidate, includes, mask_of }
+import ./candidate { Candidate, comparing_masks, includes, mask_of }
 import ./item { Item, distinct }
 import ./properties { Property }
 
@@ -36,6 +36,10 @@ pub spec fn Wanted.requested(self) -> [Item] {
   @properties + @required.map(property => Item.one(property))
 }
 
+pub spec fn Wanted.asks_for(self, file: Candidate) -> Bool {
+  @requested().is_empty() or any item in @requested() { item.is_covered_by(file) }
+}
+
 pub spec fn Wanted.rules_out(self, file: Candidate) -> Bool {
   @exclude.has(file.id)
     or (any property in @required { not file.properties.has(property) })
@@ -46,7 +50,10 @@ pub spec fn Wanted.rules_out(self, file: Candidate) -> Bool {
 pub data Filter { required: u32, forbidden: u32, excluded: Set<Text> }
 
 pub fn Wanted.filter(self) -> Filter {
-  claim every file: Candidate { result.allows(file) == not @rules_out(file) }
+  claim every file: Candidate { result.allows(file) == not @rules_out(file) } by {
+    comparing_masks(file.properties, @required)
+    comparing_masks(file.properties, @forbid)
+  }
 
   Filter { required: mask_of(@required), forbidden: mask_of(@forbid), excluded: Set.of(@exclude) }
 }
