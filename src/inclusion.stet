@@ -9,6 +9,17 @@ pub spec fn has_id(files: [Candidate], id: Str) -> Bool {
   any file in files { file.id == id }
 }
 
+// Nothing is refused without its reason. That the included files are really too large is only
+// tested.
+pub spec fn Refusal.is_fair(self, library: [Candidate], wanted: Wanted) -> Bool {
+  match self {
+    :unknown_file(id) => wanted.include.has(id) and not has_id(library, id)
+    :ruled_out(id) => wanted.include.has(id)
+      and any file in library { file.id == id and wanted.rules_out(file) }
+    :over_budget => not wanted.include.is_empty()
+  }
+}
+
 // Returns each file once, in the order given.
 pub fn included(library: [Candidate], wanted: Wanted) -> List<Candidate> {
   claim if succeeds {
@@ -18,15 +29,7 @@ pub fn included(library: [Candidate], wanted: Wanted) -> List<Candidate> {
       and every file in result { wanted.include.has(file.id) and not wanted.rules_out(file) }
   }
 
-  // Nothing is refused without its reason.
-  claim if fails Refusal(why) {
-    match why {
-      :unknown_file(id) => wanted.include.has(id) and not has_id(library, id)
-      :ruled_out(id) => wanted.include.has(id)
-        and any file in library { file.id == id and wanted.rules_out(file) }
-      :over_budget => not wanted.include.is_empty()
-    }
-  }
+  claim if fails Refusal(why) { why.is_fair(library, wanted) }
 
   ids = Set.of(wanted.include)
   by_id = Map.of(library.filter(file => ids.has(file.id)), file => (file.id, file))

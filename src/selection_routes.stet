@@ -67,6 +67,8 @@ pub fn select_from(state: State, wanted: Wanted) -> Selection {
     }
   }
 
+  claim if wanted.include.is_empty() { succeeds }
+
   selection.select(candidates(state), wanted)
 }
 
@@ -83,7 +85,7 @@ fn candidates(state: State) -> List<Candidate> {
   state.files.all().map(row => candidate_for(row.key(), row.value()))
 }
 
-spec fn stands_for(file: Candidate, stored: StoredFile) -> Bool {
+pub spec fn stands_for(file: Candidate, stored: StoredFile) -> Bool {
   file.bytes == stored.contents.blob.size
     and file.properties == properties.of(stored.analysis)
     and file.fingerprint == stored.analysis.fingerprint

@@ -186,6 +186,12 @@ pub State is saved_state.Stored {
     kept_stored = tx.keeps_rule("a saved set's files are all stored", are_stored)
     proved require kept_stored
 
+    are_apart = files.all_changes(before.files, (_, _, _) => false)
+      or sets.all_changes(before.sets, (_, _, _) => false)
+
+    kept_apart = tx.keeps_rule("adding or removing a file leaves every set as it was", are_apart)
+    proved require kept_apart
+
     if not tx.skips_proof {
       proved require if before.is_valid() { after.is_valid() and follow_verdicts }
       proved require if before.has_whole_sets() { after.has_whole_sets() }

@@ -100,3 +100,18 @@ test "a saved set's files are all stored" {
     state.matrices.remove(id_of(in_a_set))
   })
 }
+
+test "adding or removing a file leaves every set as it was" {
+  rule = "adding or removing a file leaves every set as it was"
+  expect refusal(state => state.sets.remove("kept")) is none
+  expect rule == refusal(state => {
+    add_file(edit state, unrelated)
+    state.sets.put("kept", saved_set([id_of(in_a_set), id_of(unrelated)]))
+  })
+
+  expect rule == refusal(state => {
+    state.sets.put("kept", saved_set([]))
+    state.files.remove(id_of(in_a_set))
+    state.matrices.remove(id_of(in_a_set))
+  })
+}
