@@ -1,6 +1,7 @@
 // Sends the built server the largest matrix that it accepts, and a reordered copy. It's killed
 // while it compares them, and has to finish the job when it starts again. Then it gets a file with
-// too many entries, and two that take the longest search that it allows.
+// too many entries, and two that take the longest search that it allows. Last, it saves the
+// largest set, from a request that names as many ids as a full library has.
 import exec
 import json { Json }
 import settings
@@ -16,6 +17,7 @@ data Match { search: Text }
 data Matches is Json { duplicates: List<Match>, possible_matches: List<Match> }
 data Renumbering is Json { rows: List<Int>, columns: List<Int> }
 data Selection is Json { total_bytes: Int, uncovered: List<Text> }
+data SavedSet is Json { files: List<Stored>, request: json.RawJson }
 
 fn start() -> exec.Child {
   program = settings.program("PROGRAM") else panic("PROGRAM isn't set")
@@ -105,6 +107,38 @@ fn check_search_that_gives_up(api: web.Client) {
   }
 }
 
+fn saving(body: Str) -> web.Request {
+  web.Request { method: "PUT", body: :bytes("application/json", body), max_body: max_file_bytes }
+}
+
+fn check_largest_set(api: web.Client) {
+  ids = tasks.map_index(10_001, max_tasks: 8, at => {
+    upload(api, "%%MatrixMarket matrix coordinate real general\n1 2 1\n1 1 {at + 1}\n")
+  })
+
+  asking = json.object().put("require", ["wide"]).put("budget_bytes", 1 << 40)
+  if api.send("/sets/most", saving(asking.finish())).status() != 409 {
+    panic("a set with one file too many wasn't refused")
+  }
+
+  excluded = List.filled_by(89_999, at => at.zero_pad(64)) + [ids[0]]
+  body = json.object()
+    .put("include", ids[1..])
+    .put("exclude", excluded)
+    .put("budget_bytes", 1 << 20)
+    .put("require", ["wide"])
+    .finish()
+  saved = api.request("/sets/most", saving(body)).parse_json<SavedSet>()
+  again = api.request("/sets/most", saving(saved.request.text())).parse_json<SavedSet>()
+  if saved.files.map(file => file.id) != ids[1..] or again.files != saved.files {
+    panic("the set should have just the included files")
+  }
+
+  if api.send("/matrices/{ids[10_000]}", web.Request { method: "DELETE" }).status() != 409 {
+    panic("a saved set's file was deleted")
+  }
+}
+
 fn main() {
   url = settings.url("URL") else panic("URL isn't set")
   var api = web.Client { site: web.site(url) }, server = start()
@@ -139,5 +173,6 @@ fn main() {
 
   check_limit_on_mirrored_entries(api)
   check_search_that_gives_up(api)
+  check_largest_set(api)
   if exec.stop(server, :term, 30s) is not :exited(0) { panic("the server didn't stop cleanly") }
 }
