@@ -111,7 +111,7 @@ pub spec fn State.is_valid(self) -> Bool {
   }
 }
 
-// This holds of every library too, since none had a set before it was proved.
+// Every file of every set is stored. This too is proved to stay true.
 pub spec fn State.has_whole_sets(self) -> Bool {
   every name: Text {
     if @sets.row(name) is some(set) {
