@@ -55,6 +55,7 @@ pub fn select(library: [Candidate], wanted: Wanted) -> Selection {
   chosen = included + covering
   prove is_drawn_from(chosen, library)
   files = chosen + variety.extras(pool, chosen, wanted.budget_bytes - size_of(chosen))
+
   prove is_drawn_from(files, library)
   prove every file in files { not wanted.rules_out(file) }
   prove every id in wanted.include { has_id(files, id) }
@@ -68,6 +69,9 @@ pub fn select(library: [Candidate], wanted: Wanted) -> Selection {
   }
 
   proof names_what_it_misses(selected, wanted.items(), wanted.requested())
+
+  // An uncovered item was either offered to the cover, which found no room for it, or is required.
+  // Then the set is empty, so variety found no room for any file.
   prove every item in selected.uncovered {
     every file in pool {
       file.bytes > wanted.budget_bytes - selected.total_bytes or not item.is_covered_by(file)
@@ -78,7 +82,6 @@ pub fn select(library: [Candidate], wanted: Wanted) -> Selection {
       prove every other in chosen_next { not other.has_all(mask) }
       prove selected.total_bytes
         >= chosen_first.sum(other => other.bytes) + chosen_next.sum(other => other.bytes)
-      prove file.bytes > wanted.budget_bytes - selected.total_bytes or not file.has_all(mask)
     } else {
       prove every other in chosen_first { not item.is_covered_by(other) }
       prove every other in selected.files { item.is_covered_by(other) }
@@ -86,6 +89,7 @@ pub fn select(library: [Candidate], wanted: Wanted) -> Selection {
     }
   }
 
+  // The pool lacks only files that are included, ruled out or not asked for.
   prove if library.all_distinct(file => file.id) {
     every file in library {
       if wanted.include.has(file.id) { selected.files.has(file) }
@@ -138,9 +142,7 @@ fn pool_for(library: [Candidate], wanted: Wanted) -> List<Candidate> {
         prove masks.has(kept.mask()) and file.has_all(kept.mask())
       }
     } else {
-      prove items.is_empty() by {
-        if not items.is_empty() { prove wanted.requested().has(items[0]) }
-      }
+      prove items.is_empty()
     }
   }
 
@@ -176,8 +178,6 @@ fn left_to_cover(included: [Candidate], wanted: Wanted) -> List<u32> {
     if includes(required, item.mask()) {
       every file: Candidate { wanted.rules_out(file) or item.is_covered_by(file) }
     }
-  } by {
-    prove every other: Candidate { wanted.rules_out(other) or other.has_all(item.mask()) }
   }
 
   prove every item in wanted.items() {
