@@ -1,11 +1,11 @@
 # Notes
 
 ## Open questions
-- **Do required properties count toward the 32 different items?** Taken as yes, since they're
-  requested "as if added to the end of `properties`". They don't count toward the 12.
-- **How long may `include` and `exclude` be?** The ticket gives no limit, and the server's 64 KiB
-  for a body would hold under 1,000 ids. These two routes take 8 MiB, which can name every file of
-  a full library.
+- **Is a sum rounded after each value, or once?** Taken as once, from the exact sum. Otherwise the
+  order of a file's lines could change its symmetry, or hide a copy (rules 2 and 4). A solver that
+  adds line by line may get another value: 1e16, 1 and -1e16 give it 0, and give 1 here.
+- **May an `integer` file's sum go beyond ±2^53?** Taken as no. It gets 400, as such a value does,
+  since rounding could fake a duplicate (rule 3).
 
 ## Rules that must always hold
 1. I download exactly the bytes that were uploaded, even after a crash.
@@ -18,19 +18,24 @@
 7. A set has every file that I included, and none that I ruled out.
 8. Until it's replaced or deleted, a saved set stays the same, and all its files can be downloaded,
    whatever is uploaded or deleted, even at the same moment or across a crash.
+9. A position that's given more than once is one entry, with the sum of its values, or a one in a
+   `pattern` file.
+10. A file that gives each position once is described as it was before sums were accepted.
 
 ## Other rules
 - Rows and columns may be renumbered separately, so rectangular matrices can be duplicates too. A
   transpose isn't a renumbering.
-- Only uncompressed files are read. One that gives a position twice is refused, since readers
-  disagree on whether to add the values.
+- Only uncompressed files are read.
 - Values are read as 64-bit floats, and compared with no tolerance. A NaN equals a NaN.
 - An `integer` file with a value beyond ±2^53 is refused, since rounding could fake a duplicate.
 - An explicit zero stays in the file, but isn't an entry of the matrix.
 - A `pattern` file's entries are ones, so it can be a duplicate of a file that spells them out.
   In a skew-symmetric one, their mirror images are -1.
 - A symmetric, skew-symmetric or Hermitian file may list an entry on either side of the diagonal.
-  Its diagonal has to agree with its symmetry.
+  One that lists both a position and its mirror image is refused, even if either is zero. Each line
+  on its diagonal has to agree with its symmetry.
+- Only a position's whole sum can be too large, so 1e308, 1e308 and -1e308 are accepted. So is a sum
+  that has an infinity or a NaN among its values.
 - Bytes that are uploaded again keep their first name and uploader. Names needn't be unique.
 - A comparison that fails, as for lack of memory, stays `pending` and is tried until it works.
 - A file is refused with 409 if 200 with its fingerprint are stored, even if it's no duplicate.
