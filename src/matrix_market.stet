@@ -44,30 +44,35 @@ pub fn parse(bytes: [u8], entry_limit: Size = max_entries) -> MatrixFile {
   banner = parse_banner(first_line) else fail Invalid.bad_banner
   body = rest else fail Invalid.bad_size_line
 
-  var size_line: SizeLine? = none, entries = List<Entry>(), line_number = 1, listed = 0
+  var size_line: SizeLine? = none, listed = List<Entry>(), line_number = 1, images = 0
   for line in body.split('\n') {
     line_number += 1
     text = line.trim()
     if text.is_empty() or text.starts_with("%") { continue }
 
     if size_line is some(size) {
-      listed += 1
       entry = parse_entry(text, line_number, banner.field, size)
-      entries.push(entry)
-      if mirror_image(entry, line_number, banner.storage) is some(image) { entries.push(image) }
-      if entries.size > entry_limit { fail Invalid.too_large }
+      if not banner.storage.allows(entry) { fail Invalid.bad_diagonal(line_number) }
+      listed.push(entry)
+      if banner.storage.mirrors(entry) { images += 1 }
+      if listed.size + images > entry_limit { fail Invalid.too_large }
     } else {
       size_line = parse_size_line(text, banner.storage)
     }
   }
 
   size = size_line else fail Invalid.bad_size_line
-  if listed != size.count { fail Invalid.wrong_count(size.count) }
-  built = Matrix(size.rows, size.columns, entries) catch repeat {
+  if listed.size != size.count { fail Invalid.wrong_count(size.count) }
+  MatrixFile { field: banner.field, matrix: assemble(banner, size, listed) }
+}
+
+// The matrix that a file's entry lines stand for.
+fn assemble(banner: Banner, size: SizeLine, take listed: List<Entry>) -> Matrix {
+  storage = banner.storage
+  images = listed.filter(entry => storage.mirrors(entry)).map(entry => storage.image_of(entry))
+  Matrix(size.rows, size.columns, listed + images) catch repeat {
     fail Invalid.repeated(Int(repeat.row) + 1, Int(repeat.column) + 1)
   }
-
-  MatrixFile { field: banner.field, matrix: built }
 }
 
 // No valid line has more than five words, so this stops at six, however long the line is.
@@ -133,16 +138,22 @@ fn parse_exact_integer(word: [u8]) -> F64? {
   if -max_exact_integer <= number <= max_exact_integer { F64(number) } else { none }
 }
 
-// The other entry that this one stands for, if any. One on the diagonal has to be its own image.
-fn mirror_image(entry: Entry, line_number: Int, storage: Storage) -> Entry? {
-  value = match storage {
-    :general => return none
-    :symmetric => entry.value
+// Whether the entry stands for a second one, across the diagonal.
+fn Storage.mirrors(self, entry: Entry) -> Bool {
+  self is not :general and entry.row != entry.column
+}
+
+fn Storage.image_of(self, entry: Entry) -> Entry {
+  value = match self {
+    :general | :symmetric => entry.value
     :skew_symmetric => entry.value.negated()
     :hermitian => entry.value.conjugate()
   }
 
-  if entry.row != entry.column { return Entry { row: entry.column, column: entry.row, value } }
-  if value != entry.value { fail Invalid.bad_diagonal(line_number) }
-  none
+  Entry { row: entry.column, column: entry.row, value }
+}
+
+// An entry on the diagonal has to be its own image.
+fn Storage.allows(self, entry: Entry) -> Bool {
+  entry.row != entry.column or @image_of(entry) == entry
 }
