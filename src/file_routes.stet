@@ -67,7 +67,9 @@ fn refusal(invalid: Invalid) -> error.Error {
     :bad_diagonal(line) => "line {line}: line 1's symmetry rules out this value on the diagonal"
     :wrong_count(declared) =>
       "the file doesn't list exactly the {declared} entries that it declares"
-    :repeated(row, column) => "row {row}, column {column} is given more than once"
+    :bad_sum(row, column) => "row {row}, column {column}: the sum of its values is too large"
+    :both_sides(row, column) =>
+      "row {row}, column {column} and its mirror image are both given, so line 1 must say general"
   }
 
   error.bad_request(reason, code: "invalid_matrix")

@@ -21,8 +21,8 @@ pub fn Value.new(real: F64, imaginary: F64 = 0.0) -> Value {
   Value { real_bits: canonical_bits(real), imaginary_bits: canonical_bits(imaginary) }
 }
 
-fn Value.real(self) -> F64 { F64.from_bits(@real_bits) }
-fn Value.imaginary(self) -> F64 { F64.from_bits(@imaginary_bits) }
+pub fn Value.real(self) -> F64 { F64.from_bits(@real_bits) }
+pub fn Value.imaginary(self) -> F64 { F64.from_bits(@imaginary_bits) }
 
 pub fn Value.is_zero(self) -> Bool { @real_bits == 0 and @imaginary_bits == 0 }
 pub fn Value.negated(self) -> Value { Value(-@real(), -@imaginary()) }

@@ -1,4 +1,5 @@
 // Reads the coordinate form of a Matrix Market file.
+import math
 import ./matrix { Dimension, Entry, Matrix, Value, max_dimension, max_entries }
 
 // The kind of value that a file says it holds, and how many numbers it writes for each.
@@ -28,7 +29,8 @@ pub type Invalid =
   | bad_value(line: Int)
   | bad_diagonal(line: Int)
   | wrong_count(declared: Int)
-  | repeated(row: Int, column: Int)
+  | bad_sum(row: Int, column: Int)
+  | both_sides(row: Int, column: Int)
 
 data Banner { field: Field, storage: Storage }
 data SizeLine { rows: Dimension, columns: Dimension, count: Int }
@@ -36,7 +38,7 @@ data SizeLine { rows: Dimension, columns: Dimension, count: Int }
 // A larger integer could be rounded, and two different matrices would then compare as equal.
 const max_exact_integer = 1 << 53
 
-// `entry_limit` counts mirrored entries too. Only tests lower it.
+// `entry_limit` counts every entry line, and its mirror image. Only tests lower it.
 pub fn parse(bytes: [u8], entry_limit: Size = max_entries) -> MatrixFile {
   claim if succeeds { result.matrix.entries.size <= entry_limit }
 
@@ -69,10 +71,52 @@ pub fn parse(bytes: [u8], entry_limit: Size = max_entries) -> MatrixFile {
 // The matrix that a file's entry lines stand for.
 fn assemble(banner: Banner, size: SizeLine, take listed: List<Entry>) -> Matrix {
   storage = banner.storage
-  images = listed.filter(entry => storage.mirrors(entry)).map(entry => storage.image_of(entry))
-  Matrix(size.rows, size.columns, listed + images) catch repeat {
-    fail Invalid.repeated(Int(repeat.row) + 1, Int(repeat.column) + 1)
+  sums = add_up(listed, banner.field)
+  images = sums.filter(entry => storage.mirrors(entry)).map(entry => storage.image_of(entry))
+
+  // A position can only repeat now if it's listed and is also the image of one that's listed.
+  Matrix(size.rows, size.columns, sums + images) catch repeat {
+    fail Invalid.both_sides(Int(repeat.row) + 1, Int(repeat.column) + 1)
   }
+}
+
+// One entry for each position that's listed, even if its sum is zero.
+fn add_up(take listed: List<Entry>, field: Field) -> List<Entry> {
+  listed.sort_by_int(entry => entry.position())
+  listed.chunks_by(entry => entry.position()).map(given => {
+    first = given[0]
+    value =
+      sum_of(given, field) else fail Invalid.bad_sum(Int(first.row) + 1, Int(first.column) + 1)
+
+    Entry { ..first, value }
+  })
+}
+
+// The value of a position that has these lines, or none if it's too large.
+fn sum_of(given: [Entry], field: Field) -> Value? {
+  if given is [only] { return only.value }
+
+  match field {
+    :real => Value(try float_sum(given.map(entry => entry.value.real())))
+    :integer => Value(try integer_sum(given.map(entry => entry.value.real())))
+    :complex => Value(
+      try float_sum(given.map(entry => entry.value.real())),
+      try float_sum(given.map(entry => entry.value.imaginary())),
+    )
+    :pattern => Value(1.0)
+  }
+}
+
+// This rounds only once, so that the order of a file's lines can't change its matrix.
+fn float_sum(numbers: [F64]) -> F64? {
+  sum = math.exact_sum(numbers)
+  if sum.is_finite() or numbers.any(number => not number.is_finite()) { sum } else { none }
+}
+
+// A float sum wouldn't do, since 2^53 + 1 rounds to a number that's in range.
+fn integer_sum(numbers: [F64]) -> F64? {
+  sum = numbers.sum(number => i128(number.to_int() else panic("it was read as an integer")))
+  exact_float(try Int.of(sum))
 }
 
 // No valid line has more than five words, so this stops at six, however long the line is.
@@ -124,7 +168,7 @@ fn parse_value(words: [[u8]], field: Field) -> Value? {
 
   match field {
     :real => Value(try parse_float(words[0]))
-    :integer => Value(try parse_exact_integer(words[0]))
+    :integer => Value(try exact_float(try words[0].to_int()))
     :complex => Value(try parse_float(words[0]), try parse_float(words[1]))
     :pattern => Value(1.0)
   }
@@ -133,8 +177,7 @@ fn parse_value(words: [[u8]], field: Field) -> Value? {
 // An infinity or a NaN is often the very thing that a bug report is about.
 fn parse_float(word: [u8]) -> F64? { word.to_float() else word.to_inf_or_nan() }
 
-fn parse_exact_integer(word: [u8]) -> F64? {
-  number = try word.to_int()
+fn exact_float(number: Int) -> F64? {
   if -max_exact_integer <= number <= max_exact_integer { F64(number) } else { none }
 }
 

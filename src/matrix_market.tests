@@ -131,8 +131,74 @@ test "a bad entry is refused, with its line" {
 test "a file that's cut short, too long or ambiguous is refused" {
   expect read_file("real general", "2 2 2;1 1 1") fails Invalid.wrong_count(2)
   expect read_file("real general", "2 2 1;1 1 1;2 2 1") fails Invalid.wrong_count(1)
-  expect read_file("real general", "2 2 3;2 1 1;1 1 1;2 1 0") fails Invalid.repeated(2, 1)
-  expect read_file("real symmetric", "2 2 2;2 1 1;1 2 1") fails Invalid.repeated(1, 2)
+  expect read_file("real symmetric", "2 2 2;2 1 1;1 2 1") fails Invalid.both_sides(1, 2)
+}
+
+test "a position that's given more than once is one entry" {
+  expect read_file("real general", "2 2 3;2 1 1;1 1 1;2 1 0") == matrix_of("1 0; 1 0")
+  expect read_file("integer general", "1 2 4;1 2 7;1 1 5;1 2 -3;1 1 -5") == matrix_of("0 4")
+  expect read_file("pattern general", "1 2 3;1 2;1 2;1 2") == matrix_of("0 1")
+  expect read_file("complex general", "1 1 2;1 1 1 2;1 1 -1 3") == sparse([[Value(0.0, 5.0)]])
+}
+
+test "a sum is mirrored" {
+  expect read_file("real symmetric", "2 2 4;1 2 1;1 1 2;1 2 2;1 1 3") == matrix_of("5 3; 3 0")
+  expect read_file("pattern skew-symmetric", "2 2 2;2 1;2 1") == matrix_of("0 -1; 1 0")
+  expect read_file("complex hermitian", "2 2 2;2 1 1 1;2 1 2 3")
+    == sparse([[Value(0.0), Value(3.0, -4.0)], [Value(3.0, 4.0), Value(0.0)]])
+}
+
+test "a sum of zero doesn't excuse a line that breaks the symmetry" {
+  kind = each("real symmetric", "real skew-symmetric", "real hermitian")
+  expect read_file(kind, "2 2 3;2 1 1;1 2 5;2 1 -1") fails Invalid.both_sides(1, 2)
+  expect read_file(kind, "2 2 2;2 1 0;1 2 0") fails Invalid.both_sides(1, 2)
+  expect read_file("complex hermitian", "1 1 2;1 1 1 2;1 1 1 -2") fails Invalid.bad_diagonal(3)
+}
+
+test "the limit on entries counts every line of a position, and its mirror image" {
+  expect read_file("real general", "1 1 3;1 1 1;1 1 1;1 1 1", 3).entries.size == 1
+  expect read_file("real general", "1 1 3;1 1 1;1 1 1;1 1 1", 2) fails Invalid.too_large
+  expect read_file("real symmetric", "2 2 2;2 1 1;2 1 1", 4).entries.size == 2
+  expect read_file("real symmetric", "2 2 2;2 1 1;2 1 1", 3) fails Invalid.too_large
+}
+
+// Reads a file that gives its only position each of these values, which commas separate.
+fn read_sum(field: Str, values: Str) -> Matrix {
+  lines = values.split(',').map(value => "1 1 {value}")
+  read_file("{field} general", "1 1 {lines.size};{lines.join(";")}")
+}
+
+test "a sum is rounded once, whatever the order of its values" {
+  expect read_sum("real", each("0.1, 0.2, 0.3", "0.3, 0.2, 0.1")) == matrix_of("0.6")
+  expect read_sum("real", each("1e16, 1, -1e16", "1e16, -1e16, 1")) == matrix_of("1")
+  expect read_sum("real", "0.1, 0.2, -0.1, -0.2") == matrix_of("0")
+  expect read_sum("real", "5e-324, 5e-324") == matrix_of("1e-323")
+}
+
+test "infinities and NaNs add as usual" {
+  expect read_sum("real", each("inf, 1", "inf, inf")) == read_sum("real", "inf")
+  expect read_sum("real", each("inf, -inf", "nan, 1", "inf, nan")) == read_sum("real", "nan")
+  expect read_sum("real", "1e308, 1e308, -inf") == read_sum("real", "-inf")
+  expect read_sum("complex", "inf 1, -inf 2") == read_sum("complex", "nan 3")
+}
+
+test "a float sum is refused if it's too large in the end" {
+  expect read_file("real general", "1 2 2;1 2 -1e308;1 2 -1e308") fails Invalid.bad_sum(1, 2)
+  expect read_sum(
+    "complex",
+    each("1e308 inf, 1e308 0", "nan 1e308, 0 1e308"),
+  ) fails Invalid.bad_sum(1, 1)
+  expect read_sum("real", "1e308, 1e308, -1e308") == matrix_of("1e308")
+  expect read_sum("real", "{F64.max_value()}, 1") == sparse([[Value(F64.max_value())]])
+}
+
+test "an integer sum is exact, or it's refused" {
+  sign = each(1, -1)
+  most = sign * 9_007_199_254_740_992
+  expect read_sum("integer", "{most - sign}, {sign}") == matrix_of("{most}")
+  expect read_sum("integer", "{most}, {sign}, {-most}") == matrix_of("{sign}")
+  expect read_sum("integer", "{most}, {sign}") fails Invalid.bad_sum(1, 1)
+  expect read_sum("integer", "{most},".repeat(2_048) + "1") fails Invalid.bad_sum(1, 1)
 }
 
 test "damage to a file never causes a panic" (at: u8, damage: List<u8>) {
