@@ -250,6 +250,88 @@ test "a file that's deleted during a comparison leaves nothing behind, and can c
   })
 }
 
+// A file of this kind, whose other lines are separated by semicolons.
+fn file_of(kind: Str, lines: Str) -> Text {
+  "%%MatrixMarket matrix coordinate {kind}\n{lines.replace(";", "\n")}\n"
+}
+
+fn add_new(kind: Str, lines: Str) -> Reply {
+  added = upload(file_of(kind, lines))
+  expect added.status() == 201
+  added
+}
+
+fn expect_duplicates(a: Reply, b: Reply) {
+  wait(1m)
+  found = matches_of(a.text_at("id"))
+  expect found.int_at("duplicates.size") == 1
+    and found.text_at("duplicates.0.id") == b.text_at("id")
+}
+
+fn has_properties(file: Reply, names: [Str]) -> Bool {
+  names.all(name => file.json_at("properties").contains("\"{name}\""))
+}
+
+test "a file that's written element by element is kept as it is, and described by its sums" {
+  with_server(() => {
+    lines = "3 3 8;1 1 1;1 2 -1;2 1 -1;2 2 1;2 2 1;2 3 -1;3 2 -1;3 3 1"
+    elements = add_new("real general", lines)
+    expect elements.int_at("structure.nonzeros") == 7
+    expect elements.int_at("structure.diagonal_nonzeros") == 3
+    expect has_properties(elements, ["symmetric", "tridiagonal", "single_block"])
+    expect ann().get("/matrices/{elements.text_at("id")}/file").body
+      == file_of("real general", lines)
+    expect_duplicates(elements, add_new("real symmetric", "3 3 5;1 1 1;2 1 -1;2 2 2;3 2 -1;3 3 1"))
+
+    canceled = add_new("real general", "2 2 4;1 2 0.5;1 1 3;2 2 4;1 2 -0.5")
+    expect canceled.int_at("structure.nonzeros") == 2
+    expect canceled.int_at("structure.blocks.count") == 2
+    expect has_properties(canceled, ["diagonal", "symmetric"])
+  })
+}
+
+test "files of every kind are compared by their sums" {
+  with_server(() => {
+    complex = add_new("complex general", "1 2 3;1 1 1 2;1 2 5 0;1 1 3 -2")
+    integer = add_new("integer general", "1 2 3;1 2 7;1 1 5;1 2 -3")
+    expect_duplicates(complex, integer)
+    expect ann().get("/matrices/{complex.text_at("id")}/renumberings/{integer.text_at("id")}").body
+      == `{"rows":[1],"columns":[2,1]}`
+
+    pattern = add_new("pattern general", "2 2 3;1 1;2 2;1 1")
+    expect pattern.int_at("structure.nonzeros") == 2
+    expect_duplicates(pattern, add_new("real general", "2 2 2;1 1 1;2 2 1"))
+
+    skew = add_new("real skew-symmetric", "2 2 2;2 1 1;2 1 2")
+    expect skew.int_at("structure.nonzeros") == 2 and has_properties(skew, ["skew_symmetric"])
+    expect_duplicates(skew, add_new("real general", "2 2 2;1 2 -3;2 1 3"))
+
+    infinities = add_new("real general", "1 1 2;1 1 inf;1 1 -inf")
+    expect infinities.int_at("structure.nonzeros") == 1
+    expect_duplicates(infinities, add_new("real general", "1 1 1;1 1 nan"))
+  })
+}
+
+fn reason_for_refusing(kind: Str, lines: Str) -> Text {
+  refused = upload(file_of(kind, lines))
+  expect refused.status() == 400 and refused.text_at("error") == "invalid_matrix"
+  expect ann().get("/matrices").int_at("matrices.size") == 0
+  refused.text_at("message")
+}
+
+test "a file whose lines can't be added up is refused, and isn't stored" {
+  with_server(() => {
+    expect reason_for_refusing("real symmetric", "2 2 2;2 1 1;1 2 1")
+      == "row 1, column 2 and its mirror image are both given, so line 1 must say general"
+    expect reason_for_refusing("real skew-symmetric", "1 1 2;1 1 1;1 1 -1")
+      == "line 3: line 1's symmetry rules out this value on the diagonal"
+    expect reason_for_refusing("real general", "1 1 1;1 1 1;1 1 2")
+      == "the file doesn't list exactly the 1 entries that it declares"
+    expect reason_for_refusing("real general", "1 1 2;1 1 1e308;1 1 1e308")
+      == "row 1, column 1: the sum of its values is too large"
+  })
+}
+
 test "a list can be narrowed to the files that have some properties" {
   with_server(() => {
     ids = ["1 0; 0 2", "1 2; 2 1", "1 2"].map(cells => add_grid(cells))

@@ -201,6 +201,53 @@ test "an integer sum is exact, or it's refused" {
   expect read_sum("integer", "{most},".repeat(2_048) + "1") fails Invalid.bad_sum(1, 1)
 }
 
+// A whole number that's exactly a float. Unless the file is of integers, two of them may be so far
+// apart that adding them as floats would lose the smaller.
+fn random_number(edit rng: random.Rng, field: Field) -> Int {
+  small = rng.below(5) - 2
+  if field is :integer or rng.below(2) == 0 { small } else { small * (1 << rng.below(56)) }
+}
+
+test "a file is read as the grid that its lines add up to, in any order, field and storage" (
+  seed: u64,
+  field: Field,
+  storage: Storage,
+) {
+  var rng = random.new(seed), lines = List<Text>()
+  side = 1 + rng.below(6)
+  var cells = List.filled(side, List.filled(side, Value(0.0)))
+  for row in 0..side {
+    for column in 0..=row {
+      if row == column and storage is :skew_symmetric { continue }
+      (i, j) = if rng.below(2) == 0 { (row, column) } else { (column, row) }
+      is_complex = field is :complex and not (i == j and storage is :hermitian)
+      var real = 0, imaginary = 0
+      for _ in 0..rng.below(8) {
+        (a, b) = (
+          random_number(edit rng, field),
+          if is_complex { random_number(edit rng, field) } else { 0 },
+        )
+        lines.push([i + 1, j + 1, a, b][..2 + field.numbers].map(number => "{number}").join(" "))
+        real = if field is :pattern { 1 } else { real + a }
+        imaginary += b
+      }
+
+      cells[j][i] = match storage {
+        :general => Value(0.0)
+        :symmetric => Value(F64(real), F64(imaginary))
+        :skew_symmetric => Value(F64(-real), F64(-imaginary))
+        :hermitian => Value(F64(real), F64(-imaginary))
+      }
+
+      cells[i][j] = Value(F64(real), F64(imaginary))
+    }
+  }
+
+  rng.shuffle(edit lines)
+  expect read_file("{field.name} {storage.word}", "{side} {side} {lines.size};{lines.join(";")}")
+    == sparse(cells)
+}
+
 test "damage to a file never causes a panic" (at: u8, damage: List<u8>) {
   whole = "%%MatrixMarket matrix coordinate complex hermitian\n3 3 2\n1 1 5 0\n3 2 1e3 -4\n".bytes
   cut = Int(at) % whole.size
