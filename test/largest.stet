@@ -1,7 +1,8 @@
 // Sends the built server the largest matrix that it accepts, and a reordered copy. It's killed
 // while it compares them, and has to finish the job when it starts again. Then it gets a file with
-// too many entries, and two that take the longest search that it allows. Last, it saves the
-// largest set, from a request that names as many ids as a full library has.
+// too many entries, those with the most sums and the longest one, and two that take the longest
+// search that it allows. Last, it saves the largest set, from a request that names as many ids as a
+// full library has.
 import exec
 import json { Json }
 import settings
@@ -13,6 +14,8 @@ const max_file_bytes = 64 << 20
 const token = "a-token-that-is-only-for-tests"
 
 data Stored is Json { id: Text }
+data Structure { nonzeros: Int }
+data Described is Json { structure: Structure, fingerprint: Text }
 data Match { search: Text }
 data Matches is Json { duplicates: List<Match>, possible_matches: List<Match> }
 data Renumbering is Json { rows: List<Int>, columns: List<Int> }
@@ -66,6 +69,32 @@ fn check_limit_on_mirrored_entries(api: web.Client) {
 
   if api.send("/matrices?name=over.mtx", request).status() != 413 {
     panic("a file with one entry too many wasn't refused")
+  }
+}
+
+// A file that lists the first `positions` of the diagonal that many times, with this value.
+fn repeating_file(positions: Int, times: Int, value: Str) -> Text {
+  var lines = ""
+  for at in 1..=positions { lines += "{at} {at} {value}\n" }
+  "%%MatrixMarket matrix coordinate complex general\n{positions} {positions} {positions * times}\n"
+    + lines.repeat(times)
+}
+
+fn describe(api: web.Client, text: Str) -> Described {
+  id = upload(api, text)
+  described = api.get_json<Described>("/matrices/{id}")
+  _ = api.request("/matrices/{id}", web.Request { method: "DELETE" })
+  described
+}
+
+fn check_sums(api: web.Client) {
+  for times in [2, size] {
+    positions = size / times
+    added = describe(api, repeating_file(positions, times, "0.5 -3"))
+    plain = describe(api, repeating_file(positions, 1, "{times / 2} {-3 * times}"))
+    if added.structure.nonzeros != positions or added != plain {
+      panic("a file should be described as its sums are")
+    }
   }
 }
 
@@ -172,6 +201,7 @@ fn main() {
   }
 
   check_limit_on_mirrored_entries(api)
+  check_sums(api)
   check_search_that_gives_up(api)
   check_largest_set(api)
   if exec.stop(server, :term, 30s) is not :exited(0) { panic("the server didn't stop cleanly") }
