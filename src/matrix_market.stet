@@ -1,6 +1,8 @@
 // Reads the coordinate form of a Matrix Market file.
+part proofs/matrix_market
+
 import math
-import ./matrix { Dimension, Entry, Matrix, Value, max_dimension, max_entries }
+import ./matrix { Dimension, Entry, Matrix, Value, is_ascending, max_dimension, max_entries }
 
 // The kind of value that a file says it holds, and how many numbers it writes for each.
 pub table Field | numbers: Int {
@@ -48,6 +50,15 @@ pub fn parse(bytes: [u8], entry_limit: Size = max_entries) -> MatrixFile {
 
   var size_line: SizeLine? = none, listed = List<Entry>(), line_number = 1, images = 0
   for line in body.split('\n') {
+    invariant if size_line is some(known) {
+      fits(listed, known, banner.storage)
+    } else {
+      listed.size == 0
+    }
+
+    invariant images == listed.count(entry => banner.storage.mirrors(entry))
+    invariant listed.size + images <= entry_limit
+
     line_number += 1
     text = line.trim()
     if text.is_empty() or text.starts_with("%") { continue }
@@ -68,21 +79,129 @@ pub fn parse(bytes: [u8], entry_limit: Size = max_entries) -> MatrixFile {
   MatrixFile { field: banner.field, matrix: assemble(banner, size, listed) }
 }
 
+spec fn fits(entries: [Entry], size: SizeLine, storage: Storage) -> Bool {
+  (storage is :general or size.rows == size.columns)
+    and every entry in entries { entry.row < size.rows and entry.column < size.columns }
+}
+
+spec fn lines_at(listed: [Entry], position: Int) -> [Entry] {
+  listed.filter(line => line.position() == position)
+}
+
+// The entry is at a position that's listed, and has the sum of all its lines.
+spec fn is_sum(entry: Entry, listed: [Entry], field: Field) -> Bool {
+  given = lines_at(listed, entry.position())
+  (any line in listed { line.row == entry.row and line.column == entry.column })
+    and given.size <= 1 << 48
+    and sum_of(given, field) == entry.value
+}
+
+// There's one entry for each position that's listed, with its sum.
+spec fn are_sums(sums: [Entry], listed: [Entry], field: Field) -> Bool {
+  is_ascending(sums)
+    and (every entry in sums { is_sum(entry, listed, field) })
+    and every line in listed {
+      any entry in sums { entry.position() == line.position() }
+    }
+}
+
+spec fn with_images(entries: [Entry], storage: Storage) -> [Entry] {
+  entries + entries.filter(entry => storage.mirrors(entry)).map(entry => storage.image_of(entry))
+}
+
+spec fn lists_both_sides(listed: [Entry], storage: Storage) -> Bool {
+  storage is not :general and any a in listed {
+    any b in listed {
+      a.row != a.column and b.row == a.column and b.column == a.row
+    }
+  }
+}
+
+// The matrix has just these entries and their mirror images, apart from those that are zero.
+spec fn is_made_of(built: Matrix, entries: [Entry], storage: Storage) -> Bool {
+  is_permutation(
+    built.entries,
+    with_images(entries, storage).filter(entry => not entry.value.is_zero()),
+  )
+}
+
 // The matrix that a file's entry lines stand for.
 fn assemble(banner: Banner, size: SizeLine, take listed: List<Entry>) -> Matrix {
-  storage = banner.storage
-  sums = add_up(listed, banner.field)
-  images = sums.filter(entry => storage.mirrors(entry)).map(entry => storage.image_of(entry))
+  proved require fits(listed, size, banner.storage)
+  claim if succeeds { result.rows == size.rows and result.columns == size.columns }
+  claim if succeeds {
+    result.entries.size <= with_images(old listed, banner.storage).size
+  }
 
-  // A position can only repeat now if it's listed and is also the image of one that's listed.
-  Matrix(size.rows, size.columns, sums + images) catch repeat {
+  // The matrix is made of each position's sum. `lines` is the order in which they were added.
+  claim if succeeds {
+    any lines: List<Entry> {
+      any sums: List<Entry> {
+        is_permutation(lines, old listed)
+          and are_sums(sums, lines, banner.field)
+          and is_made_of(result, sums, banner.storage)
+      }
+    }
+  }
+
+  // A full matrix with the wrong first line is never doubled. The only other reason to refuse these
+  // lines is a sum that's too large.
+  claim if lists_both_sides(old listed, banner.storage) { fails }
+  claim if fails and not lists_both_sides(old listed, banner.storage) {
+    any lines: List<Entry> {
+      is_permutation(lines, old listed) and any line in lines {
+        sum_of(lines_at(lines, line.position()), banner.field) is none
+      }
+    }
+  }
+
+  // Adding up changes nothing for a file that gives each position once.
+  claim if (old listed).all_distinct(entry => entry.position())
+      and not lists_both_sides(old listed, banner.storage) {
+    succeeds and is_made_of(result, old listed, banner.storage)
+  }
+
+  listed.sort_by_int(entry => entry.position())
+  proof order_is_ignored(listed, old listed, banner.storage)
+  proof permutation_distinct(listed, old listed, entry => entry.position())
+  prove if (old listed).all_distinct(entry => entry.position()) { is_ascending(listed) }
+  sums = add_up(listed, banner.field)
+  proof sums_keep_positions(sums, listed, banner, size)
+  prove with_images(sums, banner.storage).size <= with_images(listed, banner.storage).size
+  mirror(sums, size, banner.storage)
+}
+
+// Entries that are zero stay until now, so that they too count as listing their side.
+fn mirror(take entries: List<Entry>, size: SizeLine, storage: Storage) -> Matrix {
+  proved require is_ascending(entries), fits(entries, size, storage)
+  claim fails == lists_both_sides(old entries, storage)
+  claim if succeeds { result.rows == size.rows and result.columns == size.columns }
+  claim if succeeds { is_made_of(result, old entries, storage) }
+  claim if succeeds {
+    result.entries.size <= with_images(old entries, storage).size
+  }
+
+  proof images_are_new(entries, storage, size)
+  images = entries.filter(entry => storage.mirrors(entry)).map(entry => storage.image_of(entry))
+  Matrix(size.rows, size.columns, entries + images) catch repeat {
     fail Invalid.both_sides(Int(repeat.row) + 1, Int(repeat.column) + 1)
   }
 }
 
 // One entry for each position that's listed, even if its sum is zero.
-fn add_up(take listed: List<Entry>, field: Field) -> List<Entry> {
-  listed.sort_by_int(entry => entry.position())
+fn add_up(listed: [Entry], field: Field) -> List<Entry> {
+  proved require listed.sorted((a, b) => a.position() < b.position())
+  claim fails == any line in listed { sum_of(lines_at(listed, line.position()), field) is none }
+  claim if succeeds { are_sums(result, listed, field) }
+  claim if succeeds {
+    result.size <= listed.size
+      and result.count(entry => entry.row != entry.column)
+        <= listed.count(line => line.row != line.column)
+  }
+
+  claim if is_ascending(listed) { succeeds and result == listed }
+
+  proof runs_are_positions(listed)
   listed.chunks_by(entry => entry.position()).map(given => {
     first = given[0]
     value =
