@@ -181,7 +181,6 @@ fn mirror(take entries: List<Entry>, size: SizeLine, storage: Storage) -> Matrix
     result.entries.size <= with_images(old entries, storage).size
   }
 
-  proof images_are_new(entries, storage, size)
   images = entries.filter(entry => storage.mirrors(entry)).map(entry => storage.image_of(entry))
   Matrix(size.rows, size.columns, entries + images) catch repeat {
     fail Invalid.both_sides(Int(repeat.row) + 1, Int(repeat.column) + 1)

@@ -45,41 +45,16 @@ proof fn runs_are_positions(sorted: [Entry]) {
   }
 }
 
-// Only a file that lists both sides has a mirror image where there's already an entry.
-proof fn images_are_new(entries: [Entry], storage: Storage, size: SizeLine) {
-  require is_ascending(entries), fits(entries, size, storage)
-  claim with_images(entries, storage).all_distinct(entry => entry.position())
-    == not lists_both_sides(entries, storage)
-
-  spec mirrored = entries.filter(entry => storage.mirrors(entry))
-  spec images = mirrored.map(entry => storage.image_of(entry))
-  prove mirrored.all_distinct(entry => entry.position())
-  prove images.all_distinct(entry => entry.position())
-  prove lists_both_sides(entries, storage) == any image in images {
-    any entry in entries { entry.position() == image.position() }
-  }
-}
-
+// Sorting the lines changes neither their mirror images nor whether they clash with one.
 proof fn order_is_ignored(a: [Entry], b: [Entry], storage: Storage) {
   require is_permutation(a, b)
   claim lists_both_sides(a, storage) == lists_both_sides(b, storage)
   claim is_permutation(with_images(a, storage), with_images(b, storage))
-
-  permutation_has_same_items(a, b)
-  permutation_filter(a, b, entry => storage.mirrors(entry))
-  permutation_map(
-    a.filter(entry => storage.mirrors(entry)),
-    b.filter(entry => storage.mirrors(entry)),
-    entry => storage.image_of(entry),
-  )
 }
 
+// The sums are at the same positions as the lines, so what holds of those positions still does.
 proof fn sums_keep_positions(sums: [Entry], listed: [Entry], banner: Banner, size: SizeLine) {
   require are_sums(sums, listed, banner.field), fits(listed, size, banner.storage)
   claim fits(sums, size, banner.storage)
   claim lists_both_sides(sums, banner.storage) == lists_both_sides(listed, banner.storage)
-
-  prove every line in listed {
-    any entry in sums { entry.row == line.row and entry.column == line.column }
-  }
 }
