@@ -3,6 +3,8 @@
 // What must never happen, and what stops it:
 // - A stored file changes. Its id is its SHA-256, and `State.rules` refuses any edit to its row.
 // - A matrix is described wrongly. Its symmetry, bandwidth and blocks are proved in structure.stet.
+// - A line of a file is lost or counted twice. `assemble` is proved to give each position one
+//   entry, from all of its lines.
 // - Two different matrices are called duplicates. `State.rules` asks for an Evidence that names the
 //   pair, and that only comes from `renumbering.verify`, which is proved, on the pair's matrices.
 // - A possible match goes unlisted, or a deleted file leaves rows behind. Every change is proved to
