@@ -958,3 +958,64 @@ test "whatever fails, a set is deleted wholly or not at all" {
     }
   })
 }
+
+// What may happen to a stored file on the disk.
+type Damage = changed | cut_short | emptied | removed
+
+// The paths of the uploads on the disk that have this text in them.
+fn copies_of(text: Str) -> List<Text> {
+  scenarios.main_host().edit_disk(disk => {
+    disk.files.filter_map((path, contents) => {
+      if path.contains("/blobs/") and contents.contains(text) { some(path) } else { none }
+    })
+  })
+}
+
+// Stops the server, damages its copy of this text, and starts it again.
+fn Damage.strike(self, text: Str) {
+  scenarios.send_sigterm()
+  for path in copies_of(text) {
+    scenarios.main_host().edit_disk(disk => {
+      edit contents = disk.files.get(path) else panic("it was just found")
+      start_of_text = contents.find_bytes(text) else panic("it was just found")
+      match self {
+        :changed => contents[start_of_text + text.size - 1] ^= 1
+        :cut_short => contents.truncate(start_of_text + text.size / 2)
+        :emptied => contents.clear()
+        :removed => _ = disk.files.swap_remove(path)
+      }
+    })
+  }
+
+  start([])
+}
+
+test "uploading a damaged file again mends it, and changes nothing else" {
+  with_server(() => {
+    text = file_of("real general", "2 2 2;1 1 11;2 2 12")
+    first = upload(text, "a.mtx")
+    (id, other) = (first.text_at("id"), add(file_of("real general", "2 2 2;1 1 12;2 2 11")))
+    expect save("kept", "\"include\": [\"{id}\"]").status() == 201
+    wait(1m)
+    paths = [
+      "/matrices",
+      "/matrices/{id}/matches",
+      "/matrices/{other}/matches",
+      "/matrices/{id}/renumberings/{other}",
+      "/sets/kept",
+    ]
+    before = paths.map(path => ann().get(path).body)
+    expect matches_of(id).text_at("duplicates.0.id") == other
+
+    each(Damage.all).strike(text)
+    expect ann().get("/matrices/{id}/file").status() == 503
+    again = upload(text, "b.mtx")
+    expect again.status() == 200 and again.body == first.body
+    expect ann().get("/matrices/{id}/file").body == text
+
+    kill()
+    start([])
+    expect ann().get("/matrices/{id}/file").body == text
+    expect paths.map(path => ann().get(path).body) == before
+  })
+}
