@@ -401,13 +401,13 @@ fn Sample.text(self) -> Text {
 
 fn Sample.id(self) -> Text { codec.hex(sha256.sha256(@text())) }
 
-type Action = add(Sample) | delete(Sample) | cut_power | let_days_pass
+type Action = add(Sample) | delete(Sample) | damage_latest(Damage) | cut_power | let_days_pass
 type Actions = List<Action> where it.size <= 10
 
 data Listed { id: Text }
 data MatchLists is Json { duplicates: List<Listed>, possible_matches: List<Listed> }
 
-fn expect_library(stored: [Sample]) {
+fn expect_library(stored: [Sample], damaged: [Sample] = []) {
   for sample in Sample.all {
     download = ann().get("/matrices/{sample.id()}/file")
     if not stored.has(sample) {
@@ -415,7 +415,12 @@ fn expect_library(stored: [Sample]) {
       continue
     }
 
-    expect download.body == sample.text()
+    if damaged.has(sample) {
+      expect download.status() == 503
+    } else {
+      expect download.body == sample.text() and copies_of(sample.text()).size == 1
+    }
+
     found = json.decode<MatchLists>(matches_of(sample.id()).body)
     alike = stored.filter(other => other != sample and other.family == sample.family)
     expect found.duplicates.map(listed => listed.id).sorted()
@@ -428,17 +433,23 @@ fn expect_library(stored: [Sample]) {
 test "the server agrees with a plain list of files" (actions: Actions) {
   set_time_limit(120s)
   with_server(() => {
-    var stored = List<Sample>()
+    var stored = List<Sample>(), damaged = List<Sample>()
     for action in actions {
       match action {
         :add(sample) => {
           expect upload(sample.text()).status() == if stored.has(sample) { 200 } else { 201 }
           stored.push_unique(sample)
+          damaged.retain(other => other != sample)
         }
         :delete(sample) => {
           status = ann().delete("/matrices/{sample.id()}").status()
           expect status == if stored.has(sample) { 204 } else { 404 }
           stored.retain(other => other != sample)
+        }
+        :damage_latest(damage) => {
+          sample = stored.last() else continue
+          damage.strike(sample.text())
+          damaged.push(sample)
         }
         :cut_power => {
           power_loss()
@@ -448,8 +459,12 @@ test "the server agrees with a plain list of files" (actions: Actions) {
       }
 
       wait(1s)
-      expect_library(stored)
+      expect_library(stored, damaged)
     }
+
+    for sample in stored { expect upload(sample.text()).status() == 200 }
+    wait(1s)
+    expect_library(stored)
   })
 }
 
@@ -1017,5 +1032,45 @@ test "uploading a damaged file again mends it, and changes nothing else" {
     start([])
     expect ann().get("/matrices/{id}/file").body == text
     expect paths.map(path => ann().get(path).body) == before
+  })
+}
+
+test "whatever had happened to a file, and whatever fails, an acknowledged upload is downloaded" {
+  set_time_limit(120s)
+  with_server(() => {
+    id = add(lower())
+    damage = each(none, some(Damage.changed), some(Damage.removed))
+    if damage is some(kind) { kind.strike(lower()) }
+    again = simulate(() => upload(lower()))
+    power_loss()
+    start([])
+    download = ann().get("/matrices/{id}/file")
+    if again.end is :status(200) or damage is none {
+      expect download.body == lower()
+    } else {
+      expect download.body == lower() or download.status() == 503
+    }
+
+    wait(48h)
+    expect copies_of(banner).size <= 1
+  })
+}
+
+test "a file can be downloaded while it's uploaded again" {
+  set_time_limit(120s)
+  with_server(() => {
+    id = add(lower())
+    simulate(only: [], () => tasks.map_index(4, caller => {
+      for _ in 0..3 {
+        if caller < 2 {
+          expect upload(lower()).status() == 200
+        } else {
+          expect ann().get("/matrices/{id}/file").body == lower()
+        }
+      }
+    }))
+
+    wait(1m)
+    expect copies_of(lower()).size == 1
   })
 }
