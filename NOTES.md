@@ -8,7 +8,8 @@
   since rounding could fake a duplicate (rule 3).
 
 ## Rules that must always hold
-1. I download exactly the bytes that were uploaded, even after a crash.
+1. Once an upload has got 200 or 201, I can download exactly those bytes, whatever had happened to
+   an earlier copy, and even after a crash.
 2. The symmetry, distance from the diagonal and blocks that I'm told are those of my matrix.
 3. Two matrices are called duplicates only when a renumbering has been found and checked entry by
    entry.
@@ -37,6 +38,8 @@
 - Only a position's whole sum can be too large, so 1e308, 1e308 and -1e308 are accepted. So is a sum
   that has an infinity or a NaN among its values.
 - Bytes that are uploaded again keep their first name and uploader. Names needn't be unique.
+- Uploading a file again changes its download's `etag`. A download that's under way isn't disturbed,
+  but one that's resumed afterward gets the whole file.
 - A comparison that fails, as for lack of memory, stays `pending` and is tried until it works.
 - A file is refused with 409 if 200 with its fingerprint are stored, even if it's no duplicate.
 - All maintainers share one library. Any of them may replace or delete any set, and delete any file

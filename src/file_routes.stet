@@ -3,13 +3,14 @@ import error
 import json { Json }
 import server/attachments
 import server/http { Created, Reply, Request, Response, SignedIn }
+import server/saved_state { Tx }
 import server/verbs { Verbs }
 import ./matches
 import ./matrix { max_dimension, max_entries }
 import ./matrix_market { Field, Invalid }
 import ./parsed { examine }
 import ./properties { Property }
-import ./state { database, FileId, FileName, StoredFile }
+import ./state { database, FileId, FileName, State, StoredFile }
 import ./structure { Structure }
 
 const max_file_bytes = 64 << 20
@@ -89,7 +90,7 @@ fn upload(caller: SignedIn<Text>, request: Request, naming: Naming, body: http.B
     [body.bytes],
     database,
     (state, tx, saved) => {
-      if state.files.get(id) is some(known) { return http.json_of(200, describe(id, known)) }
+      if mend(edit state, edit tx, saved[0]) is some(known) { return http.json_of(200, known) }
 
       file = StoredFile {
         name: naming.name,
@@ -105,6 +106,16 @@ fn upload(caller: SignedIn<Text>, request: Request, naming: Naming, body: http.B
       Created(describe(id, file)).respond()
     },
   )
+}
+
+// If these bytes are already stored, the new copy takes the place of the old one, which may have
+// been damaged. The store then frees the old one.
+fn mend(edit state: State, edit tx: Tx, contents: attachments.File) -> Description? {
+  id = contents.sha256
+  mended = StoredFile { ..try state.files.get(id), contents }
+  tx.allow_when_full()  // It adds no row.
+  state.files.put(id, mended)
+  describe(id, mended)
 }
 
 type PageSize = Int where 1 <= it <= 200
@@ -129,9 +140,28 @@ fn show(_: SignedIn<Text>, request: Request, id: Str) -> Description {
 }
 
 fn download(_: SignedIn<Text>, edit out: http.Stream, request: Request, id: Str) {
-  file = database.read(request, state => error.found(state.files.get(id)))
   folder = database.upload_folder()
-  attachments.send(request, folder, file.contents, "application/octet-stream", file.name, edit out)
+  loop {
+    file = stored_now(request, id)
+    attachments.send(
+      request,
+      folder,
+      file.contents,
+      "application/octet-stream",
+      file.name,
+      edit out,
+    ) catch failure {
+      // An upload of the same bytes may have replaced this copy before it could be opened.
+      if out.status() == 0 and stored_now(request, id).contents != file.contents { continue }
+      fail failure
+    }
+
+    return
+  }
+}
+
+fn stored_now(request: Request, id: Str) -> StoredFile {
+  database.read(request, state => error.found(state.files.get(id)))
 }
 
 fn delete(caller: SignedIn<Text>, request: Request, id: Str) -> Response {

@@ -1,7 +1,10 @@
 // A library of test matrices, shared by a project's maintainers.
 //
 // What must never happen, and what stops it:
-// - A stored file changes. Its id is its SHA-256, and `State.rules` refuses any edit to its row.
+// - A stored file changes. Its id is its SHA-256, and `State.rules` refuses any edit to its row but
+//   a new copy of the same bytes.
+// - An upload is acknowledged, and can't be downloaded. Each one keeps the copy that it has just
+//   written, so it never relies on an earlier one.
 // - A matrix is described wrongly. Its symmetry, bandwidth and blocks are proved in structure.stet.
 // - A line of a file is lost or counted twice. `assemble` is proved to give each position one
 //   entry, from all of its lines.

@@ -1051,7 +1051,7 @@ test "whatever had happened to a file, and whatever fails, an acknowledged uploa
       expect download.body == lower() or download.status() == 503
     }
 
-    wait(48h)
+    wait(1m)
     expect copies_of(banner).size <= 1
   })
 }

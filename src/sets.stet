@@ -78,10 +78,15 @@ pub fn selection_in(state: State, set: SavedSet) -> Selection {
 }
 
 // However the library changes between `then` and `now`, a set is read back as it was selected, so
-// long as its own files are as they were. `State.rules` sees to that.
+// long as its own files are the same, even if they've been mended. `State.rules` sees to that.
 pub proof fn reads_back(then: State, now: State, set: SavedSet, chosen: Selection) {
   require is_record_of(set, chosen), are_stored(then, chosen.files)
   require chosen.total_bytes == chosen.files.sum(file => file.bytes)
-  require every id in set.files { identical(now.files.row(id), then.files.row(id)) }
+  require every id in set.files {
+    then.files.row(id) is some(earlier)
+      and now.files.row(id) is some(later)
+      and earlier.is_same_file(later)
+  }
+
   claim if selection_in(now, set) returns found { found == chosen }
 }

@@ -20,6 +20,13 @@ pub data StoredFile {
   analysis: Analysis,
 }
 
+// Whether the two differ in nothing but which copy of the bytes they hold.
+pub fn StoredFile.is_same_file(self, other: StoredFile) -> Bool {
+  other == StoredFile { ..self, contents: other.contents }
+    and other.contents.sha256 == @contents.sha256
+    and other.contents.blob.size == @contents.blob.size
+}
+
 pub data FileIndexes { fingerprint: store.Index<Text> }
 
 FileIndexes is store.Indexes<FileId, StoredFile> {
@@ -134,15 +141,15 @@ pub State is saved_state.Stored {
 
     are_intact = files.all_changes(before.files, (id, old_file, new_file) => {
       file = new_file else return true
-      old_file is none and file.contents.sha256 == id
+      file.contents.sha256 == id and (old_file else file).is_same_file(file)
     })
 
-    tx.guard_rule("a file is stored under its hash, and never edited", are_intact)
+    tx.guard_rule("a file is stored under its hash, and only its copy is ever replaced", are_intact)
 
-    are_together = files.all_changes(
-      before.files,
-      (id, _, file) => matrices.has(id) == (file is not none),
-    )
+    are_together = files.all_changes(before.files, (id, old_file, file) => {
+      is_mended = old_file is not none and file is not none
+      is_mended or matrices.has(id) == (file is not none)
+    })
       and matrices.all_changes(before.matrices, (id, _, row) => {
         if row is some(parsed) { files.has(id) and parsed.file_id == id } else { not files.has(id) }
       })

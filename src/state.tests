@@ -24,17 +24,25 @@ fn refusal(make_edit: fn(edit State)) -> Text? {
   tx.broken_rule.map(rule => "{rule.text()}")
 }
 
-test "a file is stored under its hash, and never edited" {
-  rule = "a file is stored under its hash, and never edited"
+test "a file is stored under its hash, and only its copy is ever replaced" {
+  rule = "a file is stored under its hash, and only its copy is ever replaced"
   expect refusal(state => add_file(edit state, unrelated)) is none
   expect rule == refusal(state => {
     add_file(edit state, unrelated)
     state.files.put(id_of(unrelated), stored_file("8"))
   })
 
-  expect rule == refusal(state => {
-    state.files.put(id_of(a), StoredFile { ..stored_file(a), name: "other.mtx" })
-  })
+  file = stored_file(a)
+  expect refusal(state => state.files.put(id_of(a), file)) is none
+  for edited in [
+    StoredFile { ..file, name: "other.mtx" },
+    StoredFile { ..file, uploaded_by: "bo" },
+    StoredFile { ..file, uploaded_at: file.uploaded_at + 1s },
+    StoredFile { ..file, contents: stored_file(b).contents },
+    StoredFile { ..file, analysis: stored_file(alone).analysis },
+  ] {
+    expect rule == refusal(state => state.files.put(id_of(a), edited))
+  }
 }
 
 test "each file has its own matrix, and no other is kept" {
