@@ -332,6 +332,23 @@ test "a file whose lines can't be added up is refused, and isn't stored" {
   })
 }
 
+const bad_value = "line 3: expected a row, a column and a value that fits line 1's kind"
+
+test "a number that would be rounded to zero is refused, and the smallest that isn't is kept" {
+  with_server(() => {
+    for lines in ["1 1 1;1 1 1e-999", "1 1 1;1 1 -2.4e-324", "1 1 2;1 1 1.0D-400;1 1 1"] {
+      expect reason_for_refusing("real general", lines) == bad_value
+    }
+
+    expect reason_for_refusing("complex general", "1 1 1;1 1 1 1e-400") == bad_value
+
+    smallest = add_new("real general", "1 3 3;1 1 2.5e-324;1 2 0e-999;1 3 -0.000")
+    expect smallest.int_at("structure.nonzeros") == 1
+    canceled = add_new("real general", "1 1 2;1 1 5e-324;1 1 -5e-324")
+    expect canceled.int_at("structure.nonzeros") == 0
+  })
+}
+
 test "a list can be narrowed to the files that have some properties" {
   with_server(() => {
     ids = ["1 0; 0 2", "1 2; 2 1", "1 2"].map(cells => add_grid(cells))
