@@ -168,6 +168,41 @@ fn read_sum(field: Str, values: Str) -> Matrix {
   read_file("{field} general", "1 1 {lines.size};{lines.join(";")}")
 }
 
+// Writes `digits` times ten to the `power`, with its point anywhere among any number of zeros.
+fn random_decimal(edit rng: random.Rng, digits: Int, power: Int) -> Text {
+  (leading, trailing) = (rng.below([3, 500][rng.below(2)]), rng.below([3, 500][rng.below(2)]))
+  padded = "0".repeat(leading) + "{digits}" + "0".repeat(trailing)
+  point = rng.below(padded.size + 1)
+  exponent = power - trailing + (padded.size - point)
+  sign = ["", "+", "-"][rng.below(3)]
+  "{sign}{padded[..point]}.{padded[point..]}{["e", "E"][rng.below(2)]}{exponent}"
+}
+
+test "a number is read as zero only if it's zero as written" (seed: u64) {
+  var rng = random.new(seed)
+  digits = [0, 2_470, 2_471, 1_000 + rng.below(9_000)][rng.below(4)]
+  power = [-327, -330 + rng.below(30), -rng.below(2_000)][rng.below(3)]
+  number = random_decimal(edit rng, digits, power)
+  (field, value) = each(("real", number), ("complex", "{number} 0"), ("complex", "0 {number}"))
+
+  // Half of the smallest float is 2470.3e-327.
+  if digits != 0 and (power, digits) <= (-327, 2_470) {
+    expect read_sum(field, value) fails Invalid.bad_value(3)
+  } else {
+    expect read_sum(field, value).entries.is_empty() == (digits == 0)
+  }
+}
+
+test "zeros may be written in any way, but a number can't be hidden among them" {
+  for zero in ["0", "-0", ".0", "0.", "0e99999999999999999999", "0.0E-123", "0".repeat(999)] {
+    expect read_sum("real", zero).entries.is_empty()
+  }
+
+  for tiny in ["0." + "0".repeat(400) + "1", "1e-99999999999999999999"] {
+    expect read_sum("real", tiny) fails Invalid.bad_value(3)
+  }
+}
+
 test "a sum is rounded once, whatever the order of its values" {
   expect read_sum("real", each("0.1, 0.2, 0.3", "0.3, 0.2, 0.1")) == matrix_of("0.6")
   expect read_sum("real", each("1e16, 1, -1e16", "1e16, -1e16, 1")) == matrix_of("1")
