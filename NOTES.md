@@ -21,7 +21,9 @@
    whatever is uploaded or deleted, even at the same moment or across a crash.
 9. A position that's given more than once is one entry, with the sum of its values, or a one in a
    `pattern` file.
-10. A file that gives each position once is described as it was before sums were accepted.
+10. A file that gives each position once is described as it was before sums were accepted. For a new
+    file, this gives way to rule 11.
+11. A number in a new file is read as zero only if it's zero as written.
 
 ## Other rules
 - Rows and columns may be renumbered separately, so rectangular matrices can be duplicates too. A

@@ -8,7 +8,7 @@ import server/verbs { Verbs }
 import ./matches
 import ./matrix { max_dimension, max_entries }
 import ./matrix_market { Field, Invalid }
-import ./parsed { examine }
+import ./parsed { Examined, examine, id_of }
 import ./properties { Property }
 import ./state { database, FileId, FileName, State, StoredFile }
 import ./structure { Structure }
@@ -78,9 +78,16 @@ fn refusal(invalid: Invalid) -> error.Error {
 
 data Naming is http.Query { name: FileName }
 
+type Reading = accepted(Examined) | refused(Invalid)
+
 // The same bytes always get the same id, so an upload is safe to send again.
 fn upload(caller: SignedIn<Text>, request: Request, naming: Naming, body: http.Body) -> Response {
-  examined = request.compute(() => examine(body.bytes) catch invalid { fail refusal(invalid) })
+  reading = request.compute(() => Reading.accepted(examine(body.bytes)) catch why { :refused(why) })
+  examined = match take reading {
+    :accepted(examined) => examined
+    :refused(why) => return upload_if_stored(caller, request, body.bytes, why)
+  }
+
   id = examined.id
   folder = database.upload_folder()
   attachments.create_many(
@@ -106,6 +113,22 @@ fn upload(caller: SignedIn<Text>, request: Request, naming: Naming, body: http.B
       Created(describe(id, file)).respond()
     },
   )
+}
+
+// An earlier release may have stored a file that's now refused, and that can still be mended.
+fn upload_if_stored(
+  caller: SignedIn<Text>,
+  request: Request,
+  bytes: [u8],
+  why: Invalid,
+) -> Response {
+  id = request.compute(() => id_of(bytes))
+  if not database.read(request, state => state.files.has(id)) { fail refusal(why) }
+
+  folder = database.upload_folder()
+  attachments.create_many(caller, quota_owner, folder, [bytes], database, (state, tx, saved) => {
+    http.json_of(200, mend(edit state, edit tx, saved[0]) else fail refusal(why))
+  })
 }
 
 // If these bytes are already stored, the new copy takes the place of the old one, which may have

@@ -1,11 +1,13 @@
 // These tests run the real server on a simulated network, disk and clock.
 import codec
+import io
 import json { Json }
 import random
 import sha256
 import tasks
 import server/access_test { Customer }
 import server/request_search
+import server/rules
 import server/scenarios { Reply, TestClient, anonymous, as_user, kill, power_loss, start, wait }
 import server/store
 import server/two_worlds
@@ -13,6 +15,8 @@ import ./grids { file_text, matrix_of, rings, shuffled }
 import ./matrix { Entry, Matrix }
 import ./properties { Property }
 import ./renumbering
+import ./state { StoredFile }
+import ./parsed
 
 with scenarios
 
@@ -1089,5 +1093,82 @@ test "a file can be downloaded while it's uploaded again" {
 
     wait(1m)
     expect copies_of(lower()).size == 1
+  })
+}
+
+// The tables of files and matrices, with rows that a test can fill in as an earlier release did.
+type EarlierState {
+  files: store.Table<Text, StoredFile> = store.Table(),
+  matrices: store.Table<Text, EarlierParsed, store.OnDisk> = store.Table(),
+}
+
+EarlierState is store.Tables
+
+EarlierState is saved_state.Stored {
+  keeps_files = true
+  fn rules(_before: EarlierState, _after: EarlierState, edit _tx: saved_state.Tx) {}
+}
+
+data EarlierParsed { file_id: Text?, matrix: Matrix }
+
+EarlierParsed is store.Row {
+  version = 2
+  fn upgrade(take old: Matrix) -> EarlierParsed { EarlierParsed { file_id: none, matrix: old } }
+}
+
+// Restarts the server on a library that has only this file, described as if it were `read_as`.
+fn start_with_earlier_file(text: Str, read_as: Str) {
+  scenarios.send_sigterm()
+  io.remove_tree("data")
+  earlier = saved_state.Database<EarlierState>.new()
+  examined = parsed.examine(read_as)
+  with saved_state.Store = saved_state_disk.open_in(earlier, "data", store_options) {
+    folder = earlier.upload_folder()
+    attachments.create_many(
+      rules.no_caller(),
+      "library",
+      folder,
+      [text],
+      earlier,
+      (state, tx, saved) => {
+        id = saved[0].sha256
+        state.matrices.insert(id, EarlierParsed { file_id: id, matrix: examined.parsed.matrix })
+        state.files.insert(id, StoredFile {
+          name: "earlier.mtx",
+          uploaded_by: "bo",
+          uploaded_at: tx.now,
+          contents: saved[0],
+          analysis: examined.analysis,
+        })
+      },
+    )
+  }
+
+  start([])
+}
+
+test "a stored file that would now be refused keeps its description and matches, and can be mended" {
+  with_server(() => {
+    (text, read_as) =
+      (file_of("real general", "1 1 1;1 1 1e-999"), file_of("real general", "1 1 0"))
+    start_with_earlier_file(text, read_as)
+    path = "/matrices/{parsed.id_of(text)}"
+    described = ann().get(path)
+    twin = upload(read_as)
+    expect_duplicates(described, twin)
+
+    Damage.removed.strike(text)
+    again = upload(text)
+    expect again.status() == 200 and again.body == described.body
+    expect ann().get("{path}/file").body == text
+    expect_duplicates(described, twin)
+
+    // Once it's deleted, it's a new file, even to an upload that has already begun.
+    statuses = simulate(only: [], () => tasks.map_index(2, caller => {
+      if caller == 0 { upload(text).status() } else { ann().delete(path).status() }
+    }))
+
+    expect statuses == [200, 204] or statuses == [400, 204]
+    expect upload(text).status() == 400 and ann().get(path).status() == 404
   })
 }

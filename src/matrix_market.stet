@@ -293,7 +293,18 @@ fn parse_value(words: [[u8]], field: Field) -> Value? {
 }
 
 // An infinity or a NaN is often the very thing that a bug report is about.
-fn parse_float(word: [u8]) -> F64? { word.to_float() else word.to_inf_or_nan() }
+fn parse_float(word: [u8]) -> F64? { parse_decimal(word) else word.to_inf_or_nan() }
+
+const exponent_letters = ascii_set("eE")
+
+// None if it's too large for a float, or so small that it would drop out of the matrix.
+fn parse_decimal(word: [u8]) -> F64? {
+  number = try word.to_float()
+  if number != 0.0 { return number }
+
+  mantissa = word[..word.find_in(exponent_letters) else word.size]
+  if mantissa.any(c => c is '1'..='9') { none } else { number }
+}
 
 fn exact_float(number: Int) -> F64? {
   if -max_exact_integer <= number <= max_exact_integer { F64(number) } else { none }

@@ -43,7 +43,6 @@ test "each kind of value is read" {
   expect read_file("real general", "1 1 1;1 1 -Inf") == sparse([[Value(-F64.infinity())]])
   expect read_file("real general", "1 1 1;1 1 nan") == read_file("real general", "1 1 1;1 1 -NaN")
   expect read_file("real general", "0 0 0").entries.is_empty()
-  expect read_file("real general", "1 1 1;1 1 1e-999").entries.is_empty()
 }
 
 test "half a matrix is mirrored" {
@@ -116,7 +115,7 @@ test "a bad entry is refused, with its line" {
     expect read_file("real general", "%;2 3 1;{line}") fails Invalid.bad_position(4)
   }
 
-  for line in ["1", "1 1", "1 1 2 3", "1 1 x", "1 1 1e999"] {
+  for line in ["1", "1 1", "1 1 2 3", "1 1 x", "1 1 1e999", "1 1 1e-999"] {
     expect read_file("real general", "1 1 1;{line}") fails Invalid.bad_value(3)
   }
 

@@ -24,6 +24,8 @@ pub type Examined {
 }
   claim @parsed.file_id == @id
 
+pub fn id_of(bytes: [u8]) -> Text { codec.hex(sha256.sha256(bytes)) }
+
 pub fn examine(bytes: [u8]) -> Examined {
   claim if succeeds { result.id == codec.hex(sha256.sha256(bytes)) }
   claim if succeeds {
@@ -33,6 +35,6 @@ pub fn examine(bytes: [u8]) -> Examined {
   }
 
   file = matrix_market.parse(bytes)
-  id = codec.hex(sha256.sha256(bytes))
+  id = id_of(bytes)
   Examined { id, analysis: analyze(file), parsed: Parsed { file_id: id, matrix: file.matrix } }
 }
