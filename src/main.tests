@@ -353,6 +353,29 @@ test "a number that would be rounded to zero is refused, and the smallest that i
   })
 }
 
+test "a NaN isn't a zero on the diagonal, but otherwise equals a NaN" {
+  with_server(() => {
+    bad_diagonal = "line 3: line 1's symmetry rules out this value on the diagonal"
+    expect reason_for_refusing("real skew-symmetric", "2 2 2;1 1 nan;2 1 1") == bad_diagonal
+    expect reason_for_refusing("complex hermitian", "1 1 1;1 1 1 nan") == bad_diagonal
+
+    for (kind, lines, has, lacks) in [
+      (
+        "real general",
+        "2 2 4;1 1 nan;2 2 nan;1 2 1;2 1 -1",
+        "structurally_symmetric",
+        "skew_symmetric",
+      ),
+      ("complex general", "1 1 1;1 1 1 nan", "symmetric", "hermitian"),
+      ("real general", "1 1 1;1 1 nan", "symmetric hermitian", "skew_symmetric"),
+      ("real skew-symmetric", "2 2 1;2 1 nan", "skew_symmetric", "unsymmetric"),
+    ] {
+      added = add_new(kind, lines)
+      expect has_properties(added, has.words().list()) and not has_properties(added, [lacks])
+    }
+  })
+}
+
 test "a list can be narrowed to the files that have some properties" {
   with_server(() => {
     ids = ["1 0; 0 2", "1 2; 2 1", "1 2"].map(cells => add_grid(cells))
