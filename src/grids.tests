@@ -25,7 +25,9 @@ pub fn matrix_of(text: Str) -> Matrix { sparse(grid(text)) }
 // A grid of up to `max_side` rows and columns. It has few kinds of value, and is often square and
 // mirrored, so that ties and symmetries are common.
 pub fn random_grid(edit rng: random.Rng, max_side: Int) -> Grid {
-  palette = [Value(1.0), Value(-1.0), Value(1.0, 2.0), Value(1.0, -2.0), Value(0.0, 3.0)]
+  nan = F64.infinity() - F64.infinity()
+  var palette = [Value(1.0), Value(-1.0), Value(1.0, 2.0), Value(1.0, -2.0), Value(0.0, 3.0), Value(nan), Value(1.0, nan)]
+  if rng.below(2) == 0 { rng.shuffle(edit palette) }
   rows = 1 + rng.below(max_side)
   columns = if rng.below(2) == 0 { rows } else { 1 + rng.below(max_side) }
   (kinds, density) = (1 + rng.below(palette.size), rng.float())

@@ -127,6 +127,23 @@ test "a bad entry is refused, with its line" {
   expect read_file("complex hermitian", "1 1 1;1 1 2 1") fails Invalid.bad_diagonal(3)
 }
 
+test "a line on the diagonal is refused exactly if a part that has to be zero isn't" {
+  numbers = ["0", "-0.0", "1", "5e-324", "-inf", "nan", "-NaN"]
+  (storage, real, imaginary) = (each(Storage.all), each(numbers), each(numbers))
+  is_allowed = match storage {
+    :general | :symmetric => true
+    :skew_symmetric => real.to_float() == 0.0 and imaginary.to_float() == 0.0
+    :hermitian => imaginary.to_float() == 0.0
+  }
+
+  (kind, lines) = ("complex {storage.word}", "2 2 1;2 2 {real} {imaginary}")
+  if is_allowed {
+    expect read_file(kind, lines) == read_file("complex general", lines)
+  } else {
+    expect read_file(kind, lines) fails Invalid.bad_diagonal(3)
+  }
+}
+
 test "a file that's cut short, too long or ambiguous is refused" {
   expect read_file("real general", "2 2 2;1 1 1") fails Invalid.wrong_count(2)
   expect read_file("real general", "2 2 1;1 1 1;2 2 1") fails Invalid.wrong_count(1)

@@ -52,11 +52,23 @@ spec fn is_mirrored_by(subject: Matrix, agree: fn(Value, Value) -> Bool) -> Bool
   }
 }
 
+spec fn has_zero_diagonal(subject: Matrix) -> Bool {
+  every entry in subject.entries { entry.row != entry.column }
+}
+
+spec fn has_real_diagonal(subject: Matrix) -> Bool {
+  every entry in subject.entries {
+    if entry.row == entry.column { entry.value.imaginary_bits == 0 }
+  }
+}
+
 fn symmetry(subject: Matrix) -> Symmetry {
   claim result.structural == is_mirrored_by(subject, (_, _) => true)
   claim result.symmetric == is_mirrored_by(subject, (a, b) => b == a)
-  claim result.skew_symmetric == is_mirrored_by(subject, (a, b) => b == a.negated())
-  claim result.hermitian == is_mirrored_by(subject, (a, b) => b == a.conjugate())
+  claim result.skew_symmetric
+    == (is_mirrored_by(subject, (a, b) => b == a.negated()) and has_zero_diagonal(subject))
+  claim result.hermitian
+    == (is_mirrored_by(subject, (a, b) => b == a.conjugate()) and has_real_diagonal(subject))
 
   var mirrored =
     subject.entries.map(entry => Entry { ..entry, row: entry.column, column: entry.row })

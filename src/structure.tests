@@ -65,13 +65,16 @@ test "the description agrees with the definitions, on a dense grid" (seed: u64) 
   }
 
   found = describe(sparse(cells))
+  diagonal = List.filled_by(min(cells.size, cells[0].size), i => cells[i][i])
   expect (found.rows, found.columns, found.nonzeros) == (cells.size, cells[0].size, positions.size)
   expect found.diagonal_nonzeros == positions.count(((i, j)) => i == j)
   expect found.symmetry == Symmetry {
     structural: is_mirrored(cells, (a, b) => a.is_zero() == b.is_zero()),
     symmetric: is_mirrored(cells, (a, b) => a == b),
-    skew_symmetric: is_mirrored(cells, (a, b) => a == b.negated()),
-    hermitian: is_mirrored(cells, (a, b) => a == b.conjugate()),
+    skew_symmetric: is_mirrored(cells, (a, b) => a == b.negated())
+      and diagonal.all(value => value.real() == 0.0 and value.imaginary() == 0.0),
+    hermitian: is_mirrored(cells, (a, b) => a == b.conjugate())
+      and diagonal.all(value => value.imaginary() == 0.0),
   }
 
   groups = plain_blocks(positions)
