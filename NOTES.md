@@ -22,8 +22,10 @@
 9. A position that's given more than once is one entry, with the sum of its values, or a one in a
    `pattern` file.
 10. A file that gives each position once is described as it was before sums were accepted. For a new
-    file, this gives way to rule 11.
+    file, this gives way to rules 11 and 12.
 11. A number in a new file is read as zero only if it's zero as written.
+12. A new file is `skew_symmetric` only if its diagonal is zero, and `hermitian` only if its
+    diagonal's imaginary parts are.
 
 ## Other rules
 - Rows and columns may be renumbered separately, so rectangular matrices can be duplicates too. A

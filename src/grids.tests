@@ -26,7 +26,15 @@ pub fn matrix_of(text: Str) -> Matrix { sparse(grid(text)) }
 // mirrored, so that ties and symmetries are common.
 pub fn random_grid(edit rng: random.Rng, max_side: Int) -> Grid {
   nan = F64.infinity() - F64.infinity()
-  var palette = [Value(1.0), Value(-1.0), Value(1.0, 2.0), Value(1.0, -2.0), Value(0.0, 3.0), Value(nan), Value(1.0, nan)]
+  var palette = [
+    Value(1.0),
+    Value(-1.0),
+    Value(1.0, 2.0),
+    Value(1.0, -2.0),
+    Value(0.0, 3.0),
+    Value(nan),
+    Value(1.0, nan),
+  ]
   if rng.below(2) == 0 { rng.shuffle(edit palette) }
   rows = 1 + rng.below(max_side)
   columns = if rng.below(2) == 0 { rows } else { 1 + rng.below(max_side) }

@@ -25,6 +25,7 @@ pub fn Value.real(self) -> F64 { F64.from_bits(@real_bits) }
 pub fn Value.imaginary(self) -> F64 { F64.from_bits(@imaginary_bits) }
 
 pub fn Value.is_zero(self) -> Bool { @real_bits == 0 and @imaginary_bits == 0 }
+pub fn Value.is_real(self) -> Bool { @imaginary_bits == 0 }
 pub fn Value.negated(self) -> Value { Value(-@real(), -@imaginary()) }
 pub fn Value.conjugate(self) -> Value { Value(@real(), -@imaginary()) }
 

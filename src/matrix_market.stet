@@ -325,7 +325,13 @@ fn Storage.image_of(self, entry: Entry) -> Entry {
   Entry { row: entry.column, column: entry.row, value }
 }
 
-// An entry on the diagonal has to be its own image.
+// It isn't enough for an entry on the diagonal to be its own image, since a NaN always is.
 fn Storage.allows(self, entry: Entry) -> Bool {
-  entry.row != entry.column or @image_of(entry) == entry
+  if entry.row != entry.column { return true }
+
+  match self {
+    :general | :symmetric => true
+    :skew_symmetric => entry.value.is_zero()
+    :hermitian => entry.value.is_real()
+  }
 }

@@ -98,11 +98,15 @@ fn symmetry(subject: Matrix) -> Symmetry {
     if image.value != entry.value.conjugate() { hermitian = false }
   }
 
+  // A NaN equals its own negation here, so the loop lets one pass on the diagonal.
+  is_zero_on_diagonal = subject.entries.all(entry => entry.row != entry.column)
+  is_real_on_diagonal =
+    subject.entries.all(entry => entry.row != entry.column or entry.value.is_real())
   Symmetry {
     structural,
     symmetric: structural and symmetric,
-    skew_symmetric: structural and skew_symmetric,
-    hermitian: structural and hermitian,
+    skew_symmetric: structural and skew_symmetric and is_zero_on_diagonal,
+    hermitian: structural and hermitian and is_real_on_diagonal,
   }
 }
 
