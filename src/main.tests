@@ -376,6 +376,38 @@ test "a NaN isn't a zero on the diagonal, but otherwise equals a NaN" {
   })
 }
 
+test "Fortran's exponents are read, and the file is kept as it was sent" {
+  with_server(() => {
+    lines = "1 4 4;1 1 1.0D+00;1 2 -2.5d-1;1 3 1.5-100;1 4 0.3+101"
+    fortran = add_new("real general", lines)
+    plain = add_new("real general", "1 4 4;1 1 3e100;1 2 1.5e-100;1 3 -0.25;1 4 1")
+    path = "/matrices/{fortran.text_at("id")}"
+    expect ann().get("{path}/file").body == file_of("real general", lines)
+    expect_duplicates(fortran, plain)
+    expect ann().get("{path}/renumberings/{plain.text_at("id")}").body
+      == `{"rows":[1],"columns":[4,3,2,1]}`
+  })
+}
+
+test "Windows' infinities and NaNs are read" {
+  with_server(() => {
+    expect_duplicates(
+      add_new("real general", "4 1 4;1 1 -nan(ind);2 1 1.#INF;3 1 -1.#INF00e+000;4 1 1.#QNAN0"),
+      add_new("real general", "4 1 4;1 1 nan;2 1 inf;3 1 -inf;4 1 nan"),
+    )
+  })
+}
+
+test "a number that only looks like a solver's is refused" {
+  with_server(() => {
+    for value in ["1.5-10", "15-100", "1.0D", "1.0+400", "nan(ind", "2.#INF"] {
+      expect reason_for_refusing("real general", "1 1 1;1 1 {value}") == bad_value
+    }
+
+    expect reason_for_refusing("integer general", "1 1 1;1 1 1D2") == bad_value
+  })
+}
+
 test "a list can be narrowed to the files that have some properties" {
   with_server(() => {
     ids = ["1 0; 0 2", "1 2; 2 1", "1 2"].map(cells => add_grid(cells))
