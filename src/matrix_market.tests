@@ -128,7 +128,7 @@ test "a bad entry is refused, with its line" {
 }
 
 test "a line on the diagonal is refused exactly if a part that has to be zero isn't" {
-  numbers = ["0", "-0.0", "1", "5e-324", "-inf", "nan", "-NaN"]
+  numbers = ["0", "-0.0", "1", "5e-324", "-inf", "nan", "-NaN", "-1.#IND"]
   (storage, real, imaginary) = (each(Storage.all), each(numbers), each(numbers))
   is_allowed = match storage {
     :general | :symmetric => true
@@ -191,7 +191,61 @@ fn random_decimal(edit rng: random.Rng, digits: Int, power: Int) -> Text {
   point = rng.below(padded.size + 1)
   exponent = power - trailing + (padded.size - point)
   sign = ["", "+", "-"][rng.below(3)]
-  "{sign}{padded[..point]}.{padded[point..]}{["e", "E"][rng.below(2)]}{exponent}"
+  "{sign}{padded[..point]}.{padded[point..]}{random_exponent(edit rng, exponent)}"
+}
+
+fn random_exponent(edit rng: random.Rng, exponent: Int) -> Text {
+  letter = ["e", "E", "d", "D", ""][rng.below(if exponent.abs() < 1_000 { 5 } else { 4 })]
+  if not letter.is_empty() and rng.below(2) == 0 { return "{letter}{exponent}" }
+  "{letter}{if exponent < 0 { "-" } else { "+" }}{exponent.abs().zero_pad(3)}"
+}
+
+// Reads a number as a real value, and as each part of a complex one. Each has to be `plain`.
+fn expect_same_number(number: Str, plain: Str) {
+  expect read_sum("real", number) == read_sum("real", plain)
+  expect read_sum("complex", "{number} 7") == read_sum("complex", "{plain} 7")
+  expect read_sum("complex", "7 {number}") == read_sum("complex", "7 {plain}")
+  expect read_sum("integer", number) fails Invalid.bad_value(3)
+}
+
+test "a decimal has the same value however its exponent is written" (seed: u64) {
+  var rng = random.new(seed)
+  (digits, power) = (rng.below(1_000_000_000_000_000_000), rng.below(613) - 323)
+  number = random_decimal(edit rng, digits, power)
+  expect_same_number(number, "{if number.starts_with("-") { "-" } else { "" }}{digits}e{power}")
+}
+
+expect read_sum("real", "1D2, 2d+1") == matrix_of("120")
+
+test "each way to write an infinity or a NaN is read, in either case and with either sign" {
+  var spellings: List<(Text, Str)> = [
+    ("nan()", "nan"),
+    ("nan(ind)", "nan"),
+    ("nan(0x7Ff_d)", "nan"),
+  ]
+  for (name, plain) in [("Inf", "inf"), ("Ind", "nan"), ("QNaN", "nan"), ("SNaN", "nan")] {
+    for ending in ["", "0", "0000000", "e+000", "00e+000"] {
+      spellings.push(("1.#{name}{ending}", plain))
+    }
+  }
+
+  sign = each("", "+", "-")
+  for (written, plain) in spellings {
+    for cased in [written, written.lower_ascii(), written.upper_ascii()] {
+      expect_same_number(sign + cased, sign + plain)
+    }
+  }
+}
+
+test "nothing else is read as a number" {
+  near_misses = """
+    1.5-10 1.5-1000 15-100 1.5100- 1.5-1e0 1.5e-100-100 1.5d0-100 1.5+-100 1.5-1.0 .-100 -.+100 +-100
+    1.0D D1 1.0D+ 1.0DD1 1.0eD1 1D1D1 1.0Q0 1.0D400 1.0+400 1.0D-400 1.0-400 0x1d
+    nan( nan) nan(ind nan(ind)) nan(a)(b) nan(a-b) nan(é) nan(ind)0 inf(ind) (ind) nanq --nan(ind)
+    2.#INF 1#INF 01.#INF 1.0#INF 1.# 1.#0 1.#NAN 1.#INFINITY 1.#INF1 1.#INF00e+00 1.#INF00e+0000
+    1.#INF00e-000 1.#INF00e+001 1.#INF00d+000 1.#INF+000 1.#INFe+000e+000 +-1.#INF + - .
+    """
+  for word in near_misses.words() { expect read_sum("real", word) fails Invalid.bad_value(3) }
 }
 
 test "a number is read as zero only if it's zero as written" (seed: u64) {
