@@ -32,6 +32,7 @@
   transpose isn't a renumbering.
 - Only uncompressed files are read.
 - Values are read as 64-bit floats, and compared with no tolerance. A NaN equals a NaN.
+- `nan()` and `1.#INFe+000` are accepted. `1.#INF00D+000` isn't, since `D` is only for decimals.
 - An `integer` file with a value beyond ±2^53 is refused, since rounding could fake a duplicate.
 - An explicit zero stays in the file, but isn't an entry of the matrix.
 - A `pattern` file's entries are ones, so it can be a duplicate of a file that spells them out.

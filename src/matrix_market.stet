@@ -2,6 +2,7 @@
 part proofs/matrix_market
 
 import math
+import ./floats
 import ./matrix { Dimension, Entry, Matrix, Value, is_ascending, max_dimension, max_entries }
 
 // The kind of value that a file says it holds, and how many numbers it writes for each.
@@ -285,25 +286,11 @@ fn parse_value(words: [[u8]], field: Field) -> Value? {
   require words.size == field.numbers
 
   match field {
-    :real => Value(try parse_float(words[0]))
+    :real => Value(try floats.parse(words[0]))
     :integer => Value(try exact_float(try words[0].to_int()))
-    :complex => Value(try parse_float(words[0]), try parse_float(words[1]))
+    :complex => Value(try floats.parse(words[0]), try floats.parse(words[1]))
     :pattern => Value(1.0)
   }
-}
-
-// An infinity or a NaN is often the very thing that a bug report is about.
-fn parse_float(word: [u8]) -> F64? { parse_decimal(word) else word.to_inf_or_nan() }
-
-const exponent_letters = ascii_set("eE")
-
-// None if it's too large for a float, or so small that it would drop out of the matrix.
-fn parse_decimal(word: [u8]) -> F64? {
-  number = try word.to_float()
-  if number != 0.0 { return number }
-
-  mantissa = word[..word.find_in(exponent_letters) else word.size]
-  if mantissa.any(c => c is '1'..='9') { none } else { number }
 }
 
 fn exact_float(number: Int) -> F64? {
