@@ -1227,3 +1227,24 @@ test "a stored file that would now be refused keeps its description and matches,
     expect upload(text).status() == 400 and ann().get(path).status() == 404
   })
 }
+
+fn unknown_name_in(reply: Reply) -> Text {
+  expect error_of(reply) == "400 unknown_name"
+  reply.text_at("field")
+}
+
+test "a misspelled filter is refused, and changes nothing" {
+  with_server(() => {
+    for cells in ["1 2; 3 4", "1; 2", "3; 4"] { _ = add_grid(cells) }
+    body = `{"budget_bytes": 1000}`
+    expect ann().put("/sets/kept", body).status() == 201
+
+    expect unknown_name_in(ann().get("/matrices?limit=5&properties=tall")) == "properties"
+    expect anonymous().get("/matrices?limit=5&properties=tall").status() == 401
+    expect unknown_name_in(ann().get("/sets?id=00")) == "id"
+    expect unknown_name_in(ann().post("/selections?forbid=real", body)) == "forbid"
+    expect unknown_name_in(ann().put("/sets/other?forbid=real", body)) == "forbid"
+    expect ann().get("/sets").body == `{"sets":["kept"]}`
+    expect ann().get("/matrices?limit=5&property=tall").int_at("matrices.size") == 2
+  })
+}
