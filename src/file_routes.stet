@@ -10,6 +10,7 @@ import ./matrix { max_dimension, max_entries }
 import ./matrix_market { Field, Invalid }
 import ./parsed { Examined, examine, id_of }
 import ./properties { Property }
+import ./query
 import ./state { database, FileId, FileName, State, StoredFile }
 import ./structure { Structure }
 
@@ -147,14 +148,19 @@ data Listing is http.Query { property: List<Property> = [], from: Text = "", lim
 data Page { matrices: List<Description>, next: Text? }
 Page is Json { writes_null = true }
 
-fn list(_: SignedIn<Text>, request: Request, listing: Listing) -> Page {
+fn list(_: SignedIn<Text>, request: Request, asked: http.Later<Listing>) -> Response {
+  if query.refuse_all_but(request, ["property", "from", "limit"]) is some(refused) {
+    return refused
+  }
+
+  listing = asked.read()
   database.read(request, state => {
     page = state.files.all().page(listing.from, listing.limit, (id, file) => {
       has_all = listing.property.all(property => property.holds_for(file.analysis))
       if has_all { some(describe(id, file)) } else { none }
     })
 
-    Page { matrices: page.items, next: page.next }
+    http.json_of(200, Page { matrices: page.items, next: page.next })
   })
 }
 

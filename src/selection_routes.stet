@@ -5,6 +5,7 @@ import server/verbs { Verbs }
 import ./candidate { Candidate }
 import ./inclusion { Refusal }
 import ./properties
+import ./query
 import ./selection { Selection }
 import ./state { database, State, StoredFile }
 import ./wanted { Wanted }
@@ -13,12 +14,13 @@ import ./wanted { Wanted }
 pub const selecting = http.Options { max_body: 8 << 20 }
 
 pub fn add_routes(edit router: http.Router<Text>) {
-  // This saves nothing. It takes a body because a misspelled field is refused there, where a query
-  // would ignore it and report that nothing is uncovered.
+  // This saves nothing. It takes a body because a request may be too long for a query.
   router.with(selecting, group => group.read("POST /selections", select))
 }
 
-fn select(_: SignedIn<Text>, request: Request, wanted: Wanted) -> Response {
+fn select(_: SignedIn<Text>, request: Request, body: http.Later<Wanted>) -> Response {
+  if query.refuse_all_but(request, []) is some(refused) { return refused }
+  wanted = body.read()
   chosen = database.read(request, state => select_from(state, wanted)) catch Refusal(why) {
     return refuse(why)
   }

@@ -6,6 +6,7 @@ import server/verbs { Verbs }
 import ./candidate { Candidate }
 import ./inclusion { Refusal }
 import ./item { Item }
+import ./query
 import ./selection_routes { refuse, select_from, selecting }
 import ./sets
 import ./state { database, SetName, State }
@@ -50,6 +51,7 @@ fn save(
   body: http.Later<Wanted>,
   as_written: http.Later<json.Doc>,
 ) -> Response {
+  if query.refuse_all_but(request, []) is some(refused) { return refused }
   name = SetName.of(path.text)
     else fail error.bad_request("a name has 1 to 64 ASCII letters, digits, hyphens or underscores")
   (wanted, written) = (body.read(), as_written.read().json())
@@ -83,9 +85,13 @@ Listing is http.Query { null_is_none = false }
 
 data Names is Json { sets: List<Text> }
 
-fn list(_: SignedIn<Text>, request: Request, listing: Listing) -> Names {
-  database.read(request, state => {
-    id = listing.file else return Names { sets: state.sets.all().keys() }
-    Names { sets: state.sets.all_with_key(it => it.file, id).keys() }
+fn list(_: SignedIn<Text>, request: Request, asked: http.Later<Listing>) -> Response {
+  if query.refuse_all_but(request, ["file"]) is some(refused) { return refused }
+  listing = asked.read()
+  names = database.read(request, state => {
+    id = listing.file else return state.sets.all().keys()
+    state.sets.all_with_key(it => it.file, id).keys()
   })
+
+  http.json_of(200, Names { sets: names })
 }
