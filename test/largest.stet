@@ -1,8 +1,8 @@
-// Sends the built server the largest matrix that it accepts, and a reordered copy. It's killed
-// while it compares them, and has to finish the job when it starts again. Then it gets a file with
-// too many entries, those with the most sums and the longest one, and two that take the longest
-// search that it allows. Last, it saves the largest set, from a request that names as many ids as a
-// full library has.
+// Sends the built server the largest matrix that it accepts, and a reordered copy in Fortran's
+// spelling. It's killed while it compares them, and has to finish the job when it starts again,
+// where the first is also uploaded again. Then it gets a file with too many entries, those with the
+// most sums and the longest one, and two that take the longest search that it allows. Last, it
+// saves the largest set, from a request that names as many ids as a full library has.
 import exec
 import json { Json }
 import settings
@@ -39,9 +39,9 @@ fn start() -> exec.Child {
 // The column of a row's only entry. Each stride that's coprime to `size` gives a permutation.
 fn column_for(row: Int, stride: Int) -> Int { (row - 1) * stride % size + 1 }
 
-fn permutation_file(stride: Int) -> Text {
+fn permutation_file(stride: Int, value: Str) -> Text {
   var text = "%%MatrixMarket matrix coordinate complex general\n{size} {size} {size}\n"
-  for row in 1..=size { text += "{row} {column_for(row, stride)} -1.1 2.3\n" }
+  for row in 1..=size { text += "{row} {column_for(row, stride)} {value}\n" }
   text + "%".repeat(max_file_bytes - text.size)
 }
 
@@ -172,14 +172,18 @@ fn main() {
   url = settings.url("URL") else panic("URL isn't set")
   var api = web.Client { site: web.site(url) }, server = start()
   api.auth = web.bearer_from_secret(copy token, url)
-  identity = permutation_file(1)
-  (first, second) = (upload(api, identity), upload(api, permutation_file(7_919)))
+  identity = permutation_file(1, "-1.1 2.3")
+  (first, second) = (upload(api, identity), upload(api, permutation_file(7_919, "-1.1D0 2.3+000")))
 
   _ = exec.stop(server, :kill, 0s)
   server = start()
   large_reply = web.Request { max_body: max_file_bytes }
   if api.request("/matrices/{first}/file", large_reply).text() != identity {
     panic("the file changed")
+  }
+
+  if api.request("/matrices/{upload(api, identity)}/file", large_reply).text() != identity {
+    panic("the file changed when it was uploaded again")
   }
 
   if matches_once_compared(api, first)
