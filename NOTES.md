@@ -1,11 +1,7 @@
 # Notes
 
 ## Open questions
-- **Is a sum rounded after each value, or once?** Taken as once, from the exact sum. Otherwise the
-  order of a file's lines could change its symmetry, or hide a copy (rules 2 and 4). A solver that
-  adds line by line may get another value: 1e16, 1 and -1e16 give it 0, and give 1 here.
-- **May an `integer` file's sum go beyond ±2^53?** Taken as no. It gets 400, as such a value does,
-  since rounding could fake a duplicate (rule 3).
+None.
 
 ## Rules that must always hold
 1. Once an upload has got 200 or 201, I can download exactly those bytes, whatever had happened to
@@ -32,6 +28,8 @@
   transpose isn't a renumbering.
 - Only uncompressed files are read.
 - Values are read as 64-bit floats, and compared with no tolerance. A NaN equals a NaN.
+- A new file is compared with an older one as that was first read. So one with no entries is a
+  duplicate of an older file whose only entry is 1e-999.
 - `nan()` and `1.#INFe+000` are accepted. `1.#INF00D+000` isn't, since `D` is only for decimals.
 - An `integer` file with a value beyond ±2^53 is refused, since rounding could fake a duplicate.
 - An explicit zero stays in the file, but isn't an entry of the matrix.
