@@ -52,8 +52,8 @@ None.
 - How unlike two files are is the number of properties that only one has. Ties go to the smaller.
 - A property that's both required and forbidden rules out every file, and isn't an error.
 - If several ids of an `include` have the same fault, the first of them is named.
-- An unknown query parameter is reported ahead of a bad value, set name or body. Only the four routes
-  that README.md names refuse one, and the others ignore it.
+- An unknown query parameter is reported ahead of a bad value, set name or body. Only the four
+  routes that README.md names refuse one, and the others ignore it.
 - A save is refused for the first of these: its query, name or body (400), its `include` (422),
   `too_many_sets`, `too_many_files`. A set is never cut short to fit.
 - A saved set may be empty. Names that differ in case are different sets.
