@@ -1,4 +1,4 @@
-// Small dense matrices, which tests can write out or generate.
+// Small matrices and their files, which tests can write out or generate.
 import random
 import ./matrix { Entry, Matrix, Value }
 
@@ -99,13 +99,17 @@ pub fn chain(edit rng: random.Rng, length: Int, start: (Int, Int) = (0, 0)) -> S
   Set.of(positions.map(((i, j)) => (start.0 + i, start.1 + j)))
 }
 
-// Writes a real matrix as a Matrix Market file.
+// A Matrix Market file of this kind, such as "real general". Semicolons separate its other lines.
+pub fn file_of(kind: Str, lines: Str) -> Text {
+  "%%MatrixMarket matrix coordinate {kind}\n{lines.replace(";", "\n")}\n"
+}
+
+// The file of a real matrix.
 pub fn file_text(subject: Matrix) -> Text {
-  var text = "%%MatrixMarket matrix coordinate real general\n"
-  text += "{subject.rows} {subject.columns} {subject.entries.size}\n"
+  var lines = "{subject.rows} {subject.columns} {subject.entries.size}"
   for entry in subject.entries {
-    text += "{entry.row + 1} {entry.column + 1} {F64.from_bits(entry.value.real_bits)}\n"
+    lines += ";{entry.row + 1} {entry.column + 1} {entry.value.real()}"
   }
 
-  text
+  file_of("real general", lines)
 }

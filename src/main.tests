@@ -11,7 +11,7 @@ import server/rules
 import server/scenarios { Reply, TestClient, anonymous, as_user, kill, power_loss, start, wait }
 import server/store
 import server/two_worlds
-import ./grids { file_text, matrix_of, rings, shuffled }
+import ./grids { file_of, file_text, matrix_of, rings, shuffled }
 import ./matrix { Entry, Matrix }
 import ./properties { Property }
 import ./renumbering
@@ -35,36 +35,43 @@ fn upload(text: Str, name: Str = "a.mtx") -> Reply {
   ann().post("/matrices?name={name}", text, :text)
 }
 
-// Uploads a file, and returns its id.
-fn add(text: Str) -> Text { upload(text).text_at("id") }
+// Uploads a file that has to be new, and returns its id.
+fn add(text: Str, name: Str = "a.mtx") -> Text {
+  added = upload(text, name)
+  expect added.status() == 201
+  added.text_at("id")
+}
 
-fn lower() -> Text { "{banner}\n2 2 3\n1 1 1\n2 1 2\n2 2 3\n" }
+// The id that a file should get.
+fn hash_of(text: Str) -> Text { codec.hex(sha256.sha256(text)) }
+
+const lower = file_of("real general", "2 2 3;1 1 1;2 1 2;2 2 3")
 
 test "the same bytes are stored once, under their first name" {
   with_server(() => {
-    first = upload(lower(), "first.mtx")
-    expect first.status() == 201 and first.int_at("bytes") == lower().size
+    first = upload(lower, "first.mtx")
+    expect first.status() == 201 and first.int_at("bytes") == lower.size
     expect first.text_at("uploaded_by") == "ann"
 
     kill()
     start([])
-    second = upload(lower(), "second.mtx")
+    second = upload(lower, "second.mtx")
     expect second.status() == 200 and second.body == first.body
   })
 }
 
 test "when two requests upload the same bytes at once, only one adds them" {
   with_server(() => {
-    statuses = simulate(only: [], () => tasks.map_index(2, _ => upload(lower()).status()))
+    statuses = simulate(only: [], () => tasks.map_index(2, _ => upload(lower).status()))
     expect statuses.sorted() == [200, 201]
   })
 }
 
 test "only a maintainer may call" {
   with_server(() => {
-    id = add(lower())
+    id = add(lower)
     for stranger in [anonymous(), as_user("bo").with_header("authorization", "Bearer a-guess")] {
-      expect stranger.post("/matrices?name=a.mtx", lower(), :text).status() == 401
+      expect stranger.post("/matrices?name=a.mtx", lower, :text).status() == 401
       expect stranger.post("/selections", `{"budget_bytes":1}`).status() == 401
       expect stranger.delete("/matrices/{id}").status() == 401
       expect stranger.put("/sets/a", `{"budget_bytes":1}`).status() == 401
@@ -81,12 +88,12 @@ test "a stranger can't tell what the library holds" {
   two_worlds.run(with_server, worlds => {
     guesser = as_user("bo").with_header("authorization", "Bearer a-guess")
     _ = worlds.secretly(owner: ann(), outsiders: [guesser, anonymous()], () => {
-      _ = upload(lower())
+      _ = upload(lower)
       ann().put("/sets/private", `{"budget_bytes":1000}`)
     })
 
     for outsider in [guesser, anonymous()] {
-      _ = outsider.delete("/matrices/{codec.hex(sha256.sha256(lower()))}")
+      _ = outsider.delete("/matrices/{hash_of(lower)}")
       _ = outsider.get("/sets/private")
       _ = outsider.delete("/sets/private")
       _ = outsider.put("/sets/private", `{"budget_bytes":1000}`)
@@ -108,24 +115,24 @@ test "a download has exactly the bytes that were uploaded" {
 test "a file can be downloaded whatever its name" {
   with_server(() => {
     name = each("..%2F..%2Fa", "a%22%0D%0Ax-evil:%201", "%C3%A9.mtx", "n".repeat(255))
-    id = upload(lower(), name).text_at("id")
-    expect ann().get("/matrices/{id}/file").body == lower()
+    id = upload(lower, name).text_at("id")
+    expect ann().get("/matrices/{id}/file").body == lower
   })
 }
 
 test "whatever fails, an acknowledged file is kept whole, and a retry doesn't store it twice" {
   with_server(() => {
-    first = simulate(() => upload(lower()))
-    retry = upload(lower())
+    first = simulate(() => upload(lower))
+    retry = upload(lower)
     if first.end is :status(201) { expect retry.status() == 200 }
-    expect ann().get("/matrices/{retry.text_at("id")}/file").body == lower()
+    expect ann().get("/matrices/{retry.text_at("id")}/file").body == lower
     expect ann().get("/matrices").int_at("matrices.size") == 1
   })
 }
 
 test "files are listed in pages, and a deleted one is gone" {
   with_server(() => {
-    ids = [1, 2, 3].map(value => add("{banner}\n1 1 1\n1 1 {value}\n")).sorted()
+    ids = [1, 2, 3].map(value => add(file_of("real general", "1 1 1;1 1 {value}"))).sorted()
     first = ann().get("/matrices?limit=2")
     second = ann().get("/matrices?limit=2&from={first.text_at("next")}")
     expect first.int_at("matrices.size") == 2 and second.text_at("matrices.0.id") == ids[2]
@@ -141,17 +148,17 @@ test "files are listed in pages, and a deleted one is gone" {
 
 test "a file that isn't a matrix is refused with the reason, and isn't stored" {
   with_server(() => {
-    refused = upload("{banner}\n2 2 1\n3 1 1\n")
+    refused = upload(file_of("real general", "2 2 1;3 1 1"))
     expect refused.status() == 400 and refused.text_at("error") == "invalid_matrix"
     expect refused.text_at("message") == "line 3: the row or column isn't in the matrix"
-    expect upload("{banner}\n2000001 1 0\n").status() == 413
+    expect upload(file_of("real general", "2000001 1 0")).status() == 413
     expect ann().get("/matrices").int_at("matrices.size") == 0
   })
 }
 
 test "a stored file's structure is described" {
   with_server(() => {
-    shown = ann().get("/matrices/{add(lower())}")
+    shown = ann().get("/matrices/{add(lower)}")
     expect shown.text_at("field") == "real" and shown.int_at("structure.nonzeros") == 3
     expect shown.json_at("structure.symmetry.structural") == "false"
     expect shown.json_at("structure.bandwidth") == `{"lower":1,"upper":0}`
@@ -159,14 +166,12 @@ test "a stored file's structure is described" {
   })
 }
 
-fn add_grid(cells: Str) -> Text { add(file_text(matrix_of(cells))) }
-
 fn matches_of(id: Str) -> Reply { ann().get("/matrices/{id}/matches") }
 
 test "files that only share a fingerprint remain possible matches" {
   with_server(() => {
     (a, b) = (add(file_text(rings([6]))), add(file_text(rings([3, 3]))))
-    unrelated = add_grid("1 2")
+    unrelated = add(file_text(matrix_of("1 2")))
     wait(1m)
     for (id, other) in [(a, b), (b, a)] {
       found = matches_of(id)
@@ -182,12 +187,14 @@ test "files that only share a fingerprint remain possible matches" {
   })
 }
 
-const original = "1 2 0; 0 0 3"
-const reordered = "3 0 0; 0 1 2"
+// Three orderings of one matrix.
+const original = file_text(matrix_of("1 2 0; 0 0 3"))
+const reordered = file_text(matrix_of("3 0 0; 0 1 2"))
+const rows_swapped = file_text(matrix_of("0 0 3; 1 2 0"))
 
 test "a reordered copy is a duplicate, with its renumbering in each direction" {
   with_server(() => {
-    (a, b) = (add_grid(original), add_grid(reordered))
+    (a, b) = (add(original), add(reordered))
     wait(1m)
     kill()
     start([])
@@ -201,8 +208,8 @@ test "a reordered copy is a duplicate, with its renumbering in each direction" {
 
 test "a copy is only a possible match until its comparison has been saved" {
   with_server(() => {
-    a = add_grid(original)
-    (_, found) = simulate(only: [], () => (add_grid(reordered), matches_of(a)))
+    a = add(original)
+    (_, found) = simulate(only: [], () => (add(reordered), matches_of(a)))
     if found.contains("pending") {
       expect found.json_at("duplicates") == "[]" and found.int_at("possible_matches.size") == 1
     } else {
@@ -213,8 +220,8 @@ test "a copy is only a possible match until its comparison has been saved" {
 
 test "copies that arrive at the same time all find each other" {
   with_server(() => {
-    copies = [original, reordered, "0 0 3; 1 2 0"]
-    ids = simulate(only: [], () => tasks.map_index(3, at => add_grid(copies[at])))
+    copies = [original, reordered, rows_swapped]
+    ids = simulate(only: [], () => tasks.map_index(3, at => add(copies[at])))
     wait(1m)
     for id in ids { expect matches_of(id).int_at("duplicates.size") == 2 }
   })
@@ -223,13 +230,13 @@ test "copies that arrive at the same time all find each other" {
 test "whatever fails, a stored copy ends up as a duplicate" {
   set_time_limit(120s)
   with_server(() => {
-    a = add_grid(original)
+    a = add(original)
     simulate(() => {
-      _ = upload(file_text(matrix_of(reordered)))
+      _ = upload(reordered)
       wait(1s)
     })
 
-    b = add_grid(reordered)
+    b = upload(reordered).text_at("id")
     wait(15m)
     expect matches_of(a).text_at("duplicates.0.id") == b
   })
@@ -237,9 +244,9 @@ test "whatever fails, a stored copy ends up as a duplicate" {
 
 test "a file that's deleted during a comparison leaves nothing behind, and can come back" {
   with_server(() => {
-    a = add_grid(original)
+    a = add(original)
     b = simulate(only: [], () => {
-      added = add_grid(reordered)
+      added = add(reordered)
       expect ann().delete("/matrices/{a}").status() == 204
       added
     })
@@ -248,28 +255,16 @@ test "a file that's deleted during a comparison leaves nothing behind, and can c
     expect matches_of(b).body == `{"duplicates":[],"possible_matches":[]}`
     expect ann().get("/matrices/{b}/renumberings/{a}").status() == 404
 
-    _ = add_grid(original)
+    _ = add(original)
     wait(1m)
     expect matches_of(b).text_at("duplicates.0.id") == a
   })
 }
 
-// A file of this kind, whose other lines are separated by semicolons.
-fn file_of(kind: Str, lines: Str) -> Text {
-  "%%MatrixMarket matrix coordinate {kind}\n{lines.replace(";", "\n")}\n"
-}
-
-fn add_new(kind: Str, lines: Str) -> Reply {
-  added = upload(file_of(kind, lines))
-  expect added.status() == 201
-  added
-}
-
-fn expect_duplicates(a: Reply, b: Reply) {
+fn expect_duplicates(a: Str, b: Str) {
   wait(1m)
-  found = matches_of(a.text_at("id"))
-  expect found.int_at("duplicates.size") == 1
-    and found.text_at("duplicates.0.id") == b.text_at("id")
+  found = matches_of(a)
+  expect found.int_at("duplicates.size") == 1 and found.text_at("duplicates.0.id") == b
 }
 
 fn has_properties(file: Reply, names: [Str]) -> Bool {
@@ -278,17 +273,17 @@ fn has_properties(file: Reply, names: [Str]) -> Bool {
 
 test "a file that's written element by element is kept as it is, and described by its sums" {
   with_server(() => {
-    lines = "3 3 8;1 1 1;1 2 -1;2 1 -1;2 2 1;2 2 1;2 3 -1;3 2 -1;3 3 1"
-    elements = add_new("real general", lines)
-    expect elements.int_at("structure.nonzeros") == 7
+    text = file_of("real general", "3 3 8;1 1 1;1 2 -1;2 1 -1;2 2 1;2 2 1;2 3 -1;3 2 -1;3 3 1")
+    elements = upload(text)
+    expect elements.status() == 201 and elements.int_at("structure.nonzeros") == 7
     expect elements.int_at("structure.diagonal_nonzeros") == 3
     expect has_properties(elements, ["symmetric", "tridiagonal", "single_block"])
-    expect ann().get("/matrices/{elements.text_at("id")}/file").body
-      == file_of("real general", lines)
-    expect_duplicates(elements, add_new("real symmetric", "3 3 5;1 1 1;2 1 -1;2 2 2;3 2 -1;3 3 1"))
+    expect ann().get("/matrices/{elements.text_at("id")}/file").body == text
+    summed = add(file_of("real symmetric", "3 3 5;1 1 1;2 1 -1;2 2 2;3 2 -1;3 3 1"))
+    expect_duplicates(elements.text_at("id"), summed)
 
-    canceled = add_new("real general", "2 2 4;1 2 0.5;1 1 3;2 2 4;1 2 -0.5")
-    expect canceled.int_at("structure.nonzeros") == 2
+    canceled = upload(file_of("real general", "2 2 4;1 2 0.5;1 1 3;2 2 4;1 2 -0.5"))
+    expect canceled.status() == 201 and canceled.int_at("structure.nonzeros") == 2
     expect canceled.int_at("structure.blocks.count") == 2
     expect has_properties(canceled, ["diagonal", "symmetric"])
   })
@@ -296,23 +291,24 @@ test "a file that's written element by element is kept as it is, and described b
 
 test "files of every kind are compared by their sums" {
   with_server(() => {
-    complex = add_new("complex general", "1 2 3;1 1 1 2;1 2 5 0;1 1 3 -2")
-    integer = add_new("integer general", "1 2 3;1 2 7;1 1 5;1 2 -3")
+    complex = add(file_of("complex general", "1 2 3;1 1 1 2;1 2 5 0;1 1 3 -2"))
+    integer = add(file_of("integer general", "1 2 3;1 2 7;1 1 5;1 2 -3"))
     expect_duplicates(complex, integer)
-    expect ann().get("/matrices/{complex.text_at("id")}/renumberings/{integer.text_at("id")}").body
+    expect ann().get("/matrices/{complex}/renumberings/{integer}").body
       == `{"rows":[1],"columns":[2,1]}`
 
-    pattern = add_new("pattern general", "2 2 3;1 1;2 2;1 1")
-    expect pattern.int_at("structure.nonzeros") == 2
-    expect_duplicates(pattern, add_new("real general", "2 2 2;1 1 1;2 2 1"))
+    pattern = upload(file_of("pattern general", "2 2 3;1 1;2 2;1 1"))
+    expect pattern.status() == 201 and pattern.int_at("structure.nonzeros") == 2
+    expect_duplicates(pattern.text_at("id"), add(file_of("real general", "2 2 2;1 1 1;2 2 1")))
 
-    skew = add_new("real skew-symmetric", "2 2 2;2 1 1;2 1 2")
-    expect skew.int_at("structure.nonzeros") == 2 and has_properties(skew, ["skew_symmetric"])
-    expect_duplicates(skew, add_new("real general", "2 2 2;1 2 -3;2 1 3"))
+    skew = upload(file_of("real skew-symmetric", "2 2 2;2 1 1;2 1 2"))
+    expect skew.status() == 201 and skew.int_at("structure.nonzeros") == 2
+    expect has_properties(skew, ["skew_symmetric"])
+    expect_duplicates(skew.text_at("id"), add(file_of("real general", "2 2 2;1 2 -3;2 1 3")))
 
-    infinities = add_new("real general", "1 1 2;1 1 inf;1 1 -inf")
-    expect infinities.int_at("structure.nonzeros") == 1
-    expect_duplicates(infinities, add_new("real general", "1 1 1;1 1 nan"))
+    infinities = upload(file_of("real general", "1 1 2;1 1 inf;1 1 -inf"))
+    expect infinities.status() == 201 and infinities.int_at("structure.nonzeros") == 1
+    expect_duplicates(infinities.text_at("id"), add(file_of("real general", "1 1 1;1 1 nan")))
   })
 }
 
@@ -346,10 +342,10 @@ test "a number that would be rounded to zero is refused, and the smallest that i
 
     expect reason_for_refusing("complex general", "1 1 1;1 1 1 1e-400") == bad_value
 
-    smallest = add_new("real general", "1 3 3;1 1 2.5e-324;1 2 0e-999;1 3 -0.000")
-    expect smallest.int_at("structure.nonzeros") == 1
-    canceled = add_new("real general", "1 1 2;1 1 5e-324;1 1 -5e-324")
-    expect canceled.int_at("structure.nonzeros") == 0
+    smallest = upload(file_of("real general", "1 3 3;1 1 2.5e-324;1 2 0e-999;1 3 -0.000"))
+    expect smallest.status() == 201 and smallest.int_at("structure.nonzeros") == 1
+    canceled = upload(file_of("real general", "1 1 2;1 1 5e-324;1 1 -5e-324"))
+    expect canceled.status() == 201 and canceled.int_at("structure.nonzeros") == 0
   })
 }
 
@@ -370,7 +366,8 @@ test "a NaN isn't a zero on the diagonal, but otherwise equals a NaN" {
       ("real general", "1 1 1;1 1 nan", "symmetric hermitian", "skew_symmetric"),
       ("real skew-symmetric", "2 2 1;2 1 nan", "skew_symmetric", "unsymmetric"),
     ] {
-      added = add_new(kind, lines)
+      added = upload(file_of(kind, lines))
+      expect added.status() == 201
       expect has_properties(added, has.words().list()) and not has_properties(added, [lacks])
     }
   })
@@ -378,23 +375,21 @@ test "a NaN isn't a zero on the diagonal, but otherwise equals a NaN" {
 
 test "Fortran's exponents are read, and the file is kept as it was sent" {
   with_server(() => {
-    lines = "1 4 4;1 1 1.0D+00;1 2 -2.5d-1;1 3 1.5-100;1 4 0.3+101"
-    fortran = add_new("real general", lines)
-    plain = add_new("real general", "1 4 4;1 1 3e100;1 2 1.5e-100;1 3 -0.25;1 4 1")
-    path = "/matrices/{fortran.text_at("id")}"
-    expect ann().get("{path}/file").body == file_of("real general", lines)
+    text = file_of("real general", "1 4 4;1 1 1.0D+00;1 2 -2.5d-1;1 3 1.5-100;1 4 0.3+101")
+    fortran = add(text)
+    plain = add(file_of("real general", "1 4 4;1 1 3e100;1 2 1.5e-100;1 3 -0.25;1 4 1"))
+    expect ann().get("/matrices/{fortran}/file").body == text
     expect_duplicates(fortran, plain)
-    expect ann().get("{path}/renumberings/{plain.text_at("id")}").body
+    expect ann().get("/matrices/{fortran}/renumberings/{plain}").body
       == `{"rows":[1],"columns":[4,3,2,1]}`
   })
 }
 
 test "Windows' infinities and NaNs are read" {
   with_server(() => {
-    expect_duplicates(
-      add_new("real general", "4 1 4;1 1 -nan(ind);2 1 1.#INF;3 1 -1.#INF00e+000;4 1 1.#QNAN0"),
-      add_new("real general", "4 1 4;1 1 nan;2 1 inf;3 1 -inf;4 1 nan"),
-    )
+    windows = "4 1 4;1 1 -nan(ind);2 1 1.#INF;3 1 -1.#INF00e+000;4 1 1.#QNAN0"
+    plain = "4 1 4;1 1 nan;2 1 inf;3 1 -inf;4 1 nan"
+    expect_duplicates(add(file_of("real general", windows)), add(file_of("real general", plain)))
   })
 }
 
@@ -410,7 +405,7 @@ test "a number that only looks like a solver's is refused" {
 
 test "a list can be narrowed to the files that have some properties" {
   with_server(() => {
-    ids = ["1 0; 0 2", "1 2; 2 1", "1 2"].map(cells => add_grid(cells))
+    ids = ["1 0; 0 2", "1 2; 2 1", "1 2"].map(cells => add(file_text(matrix_of(cells))))
     expect ann().get("/matrices?property=symmetric").int_at("matrices.size") == 2
     both = ann().get("/matrices?property=symmetric&property=single_block")
     expect both.int_at("matrices.size") == 1 and both.text_at("matrices.0.id") == ids[1]
@@ -418,18 +413,11 @@ test "a list can be narrowed to the files that have some properties" {
   })
 }
 
-fn select(wanted: List<Text>, budget: Int) -> Reply {
-  ann().post(
-    "/selections",
-    json.object().put("properties", wanted).put("budget_bytes", budget).finish(),
-  )
-}
-
 test "a selection's budget counts the bytes that are really downloaded" {
   with_server(() => {
-    ids = [add_grid("1 2"), add(lower() + "% né à Paris\n")]
+    ids = [add(file_text(matrix_of("1 2"))), add(lower + "% né à Paris\n")]
     needed = ids.sum(id => ann().get("/matrices/{id}/file").bytes().size)
-    wanted: List<Text> = ["wide", "lower_triangular", "complex"]
+    wanted = `"properties": ["wide", "lower_triangular", "complex"]`
 
     enough = select(wanted, needed)
     expect enough.int_at("total_bytes") == needed and enough.json_at("uncovered") == `["complex"]`
@@ -442,40 +430,35 @@ test "a selection's budget counts the bytes that are really downloaded" {
 
 test "a selection has one of two duplicates, and never a deleted file" {
   with_server(() => {
-    (a, b) = (add_grid(original), add(file_text(matrix_of(reordered)) + "% longer\n"))
+    (a, b) = (add(original), add(reordered + "% longer\n"))
+    wide_twice = `"properties": ["wide", "wide"]`
     for id in [a, b] {
-      chosen = select(["wide", "wide"], 1_000)
+      chosen = select(wide_twice, 1_000)
       expect chosen.int_at("files.size") == 1 and chosen.text_at("files.0.id") == id
       expect ann().delete("/matrices/{id}").status() == 204
     }
 
-    expect select(["wide", "wide"], 1_000).body
-      == `{"files":[],"total_bytes":0,"uncovered":["wide"]}`
+    expect select(wide_twice, 1_000).body == `{"files":[],"total_bytes":0,"uncovered":["wide"]}`
   })
 }
 
 test "a selection that can't be understood is refused" {
   with_server(() => {
-    expect select(["pretty"], 100).status() == 400 and select([], -1).status() == 400
+    expect select(`"properties": ["pretty"]`, 100).status() == 400
+    expect select(`"properties": []`, -1).status() == 400
     expect ann().post("/selections", `{"property":["tall"],"budget_bytes":1}`).status() == 400
     expect ann().post("/selections", `{"properties":["tall"]}`).status() == 400
   })
 }
 
 // Samples in one `family` share a fingerprint, and those of one `kind` are duplicates.
-table Sample  | family: Int | kind: Int | lines: Str {
-  spelled_out | 1           | 1         | "real general;2 2 3;1 1 1;1 2 1;2 1 1"
-  half_given  | 1           | 1         | "integer symmetric;2 2 2;2 1 1;2 2 1"
-  pattern     | 1           | 1         | "pattern general;2 2 3;2 2;1 1;1 2"
-  one_ring    | 2           | 2         | "pattern general;4 4 8;1 1;1 2;2 2;2 3;3 3;3 4;4 4;4 1"
-  two_rings   | 2           | 3         | "pattern general;4 4 8;1 1;1 2;2 1;2 2;3 3;3 4;4 3;4 4"
+table Sample  | family: Int | kind: Int | text: Text {
+  spelled_out | 1           | 1         | file_of("real general", "2 2 3;1 1 1;1 2 1;2 1 1")
+  half_given  | 1           | 1         | file_of("integer symmetric", "2 2 2;2 1 1;2 2 1")
+  pattern     | 1           | 1         | file_of("pattern general", "2 2 3;2 2;1 1;1 2")
+  one_ring    | 2           | 2         | file_of("pattern general", "4 4 8;1 1;1 2;2 2;2 3;3 3;3 4;4 4;4 1")
+  two_rings   | 2           | 3         | file_of("pattern general", "4 4 8;1 1;1 2;2 1;2 2;3 3;3 4;4 3;4 4")
 }
-
-fn Sample.text(self) -> Text {
-  "%%MatrixMarket matrix coordinate {@lines.replace(";", "\n")}"
-}
-
-fn Sample.id(self) -> Text { codec.hex(sha256.sha256(@text())) }
 
 type Action = add(Sample) | delete(Sample) | damage_latest(Damage) | cut_power | let_days_pass
 type Actions = List<Action> where it.size <= 10
@@ -485,7 +468,7 @@ data MatchLists is Json { duplicates: List<Listed>, possible_matches: List<Liste
 
 fn expect_library(stored: [Sample], damaged: [Sample] = []) {
   for sample in Sample.all {
-    download = ann().get("/matrices/{sample.id()}/file")
+    download = ann().get("/matrices/{hash_of(sample.text)}/file")
     if not stored.has(sample) {
       expect download.status() == 404
       continue
@@ -494,15 +477,15 @@ fn expect_library(stored: [Sample], damaged: [Sample] = []) {
     if damaged.has(sample) {
       expect download.status() == 503
     } else {
-      expect download.body == sample.text() and copies_of(sample.text()).size == 1
+      expect download.body == sample.text and copies_of(sample.text).size == 1
     }
 
-    found = json.decode<MatchLists>(matches_of(sample.id()).body)
+    found = json.decode<MatchLists>(matches_of(hash_of(sample.text)).body)
     alike = stored.filter(other => other != sample and other.family == sample.family)
     expect found.duplicates.map(listed => listed.id).sorted()
-      == alike.filter(other => other.kind == sample.kind).map(other => other.id()).sorted()
+      == alike.filter(other => other.kind == sample.kind).map(other => hash_of(other.text)).sorted()
     expect found.possible_matches.map(listed => listed.id).sorted()
-      == alike.filter(other => other.kind != sample.kind).map(other => other.id()).sorted()
+      == alike.filter(other => other.kind != sample.kind).map(other => hash_of(other.text)).sorted()
   }
 }
 
@@ -513,18 +496,18 @@ test "the server agrees with a plain list of files" (actions: Actions) {
     for action in actions {
       match action {
         :add(sample) => {
-          expect upload(sample.text()).status() == if stored.has(sample) { 200 } else { 201 }
+          expect upload(sample.text).status() == if stored.has(sample) { 200 } else { 201 }
           stored.push_unique(sample)
           damaged.retain(other => other != sample)
         }
         :delete(sample) => {
-          status = ann().delete("/matrices/{sample.id()}").status()
+          status = ann().delete("/matrices/{hash_of(sample.text)}").status()
           expect status == if stored.has(sample) { 204 } else { 404 }
           stored.retain(other => other != sample)
         }
         :damage_latest(damage) => {
           sample = stored.last() else continue
-          damage.strike(sample.text())
+          damage.strike(sample.text)
           damaged.push(sample)
         }
         :cut_power => {
@@ -538,7 +521,7 @@ test "the server agrees with a plain list of files" (actions: Actions) {
       expect_library(stored, damaged)
     }
 
-    for sample in stored { expect upload(sample.text()).status() == 200 }
+    for sample in stored { expect upload(sample.text).status() == 200 }
     wait(1s)
     expect_library(stored)
   })
@@ -547,9 +530,9 @@ test "the server agrees with a plain list of files" (actions: Actions) {
 test "whatever fails, a deletion happens wholly or not at all, and spares the other files" {
   set_time_limit(120s)
   with_server(() => {
-    for sample in [Sample.spelled_out, :half_given] { _ = add(sample.text()) }
+    for sample in [Sample.spelled_out, :half_given] { _ = add(sample.text) }
     wait(1s)
-    path = "/matrices/{Sample.half_given.id()}"
+    path = "/matrices/{hash_of(Sample.half_given.text)}"
     deletion = simulate(() => ann().delete(path))
     is_kept = ann().get(path).status() == 200
     if deletion.end is :status(204) { expect not is_kept }
@@ -559,13 +542,13 @@ test "whatever fails, a deletion happens wholly or not at all, and spares the ot
 
 test "a file that's deleted and uploaded at the same time is whole if it's there" {
   with_server(() => {
-    for sample in [Sample.spelled_out, :half_given] { _ = add(sample.text()) }
+    for sample in [Sample.spelled_out, :half_given] { _ = add(sample.text) }
     statuses = simulate(only: [], () => tasks.map_index(2, caller => {
       if caller == 0 {
-        return ann().delete("/matrices/{Sample.half_given.id()}").status()
+        return ann().delete("/matrices/{hash_of(Sample.half_given.text)}").status()
       }
 
-      upload(Sample.half_given.text()).status()
+      upload(Sample.half_given.text).status()
     }))
 
     wait(48h)
@@ -615,7 +598,7 @@ fn stop_and_count_renumberings() -> Int {
 // A file may have 199 of them, of 16 MB each, and that's more than one change has time to read.
 test "a deletion doesn't wait to read the file's renumberings" {
   with_bad_reads(() => {
-    (a, b) = (add_grid(original), add_grid(reordered))
+    (a, b) = (add(original), add(reordered))
     wait(1s)
     start(["UNREADABLE={b}"])
     expect ann().get("/matrices/{a}/renumberings/{b}").status() == 503
@@ -633,11 +616,11 @@ test "a deletion doesn't wait to read the file's renumberings" {
 test "a file's renumberings are all removed soon after it, and it can come back meanwhile" {
   set_time_limit(120s)
   with_server(() => {
-    ids = [original, reordered, "0 0 3; 1 2 0"].map(cells => add_grid(cells))
+    ids = [original, reordered, rows_swapped].map(text => add(text))
     wait(1s)
     simulate(only: [], () => {
       expect ann().delete("/matrices/{ids[0]}").status() == 204
-      _ = add_grid(original)
+      _ = add(original)
       wait(1s)
     })
 
@@ -653,9 +636,9 @@ test "a file's renumberings are all removed soon after it, and it can come back 
 
 test "a comparison that fails for days is finished once it can be" {
   with_bad_reads(() => {
-    a = add_grid(original)
+    a = add(original)
     start(["UNREADABLE={a}"])
-    b = add_grid(reordered)
+    b = add(reordered)
     wait(100h)
     expect matches_of(a).text_at("possible_matches.0.search") == "pending"
     start(["UNREADABLE="])
@@ -673,9 +656,9 @@ fn bytes_on_disk() -> Int {
 
 test "tiny files with many empty rows take little disk to compare" {
   with_server(() => {
-    a = add("{banner}\n50000 50000 1\n1 1 1\n")
+    a = add(file_of("real general", "50000 50000 1;1 1 1"))
     before = bytes_on_disk()
-    _ = add("{banner}\n50000 50000 1\n2 3 1\n")
+    _ = add(file_of("real general", "50000 50000 1;2 3 1"))
     wait(1s)
     expect matches_of(a).int_at("duplicates.size") == 1
     expect bytes_on_disk() - before < 10_000
@@ -697,7 +680,7 @@ fn mostly_empty(edit rng: random.Rng) -> Matrix {
 data Numbering is Json { rows: List<u32>, columns: List<u32> }
 
 fn expect_renumbering(from: Matrix, to: Matrix) {
-  reply = ann().get("/matrices/{add(file_text(from))}/renumberings/{add(file_text(to))}")
+  reply = ann().get("/matrices/{hash_of(file_text(from))}/renumberings/{hash_of(file_text(to))}")
   shown = json.decode<Numbering>(reply.body)
   expect renumbering.verify(from, to, shown.rows.map(n => n - 1), shown.columns.map(n => n - 1))
     is not none
@@ -721,8 +704,9 @@ test "the disk that a duplicate takes depends on its entries, and not on its sha
   })
 }
 
+// The search calls this for several customers, who share the library and so the two files.
 fn set_up_library(name: Str) -> Customer {
-  (a, b) = (add_grid(original), add_grid(reordered))
+  (a, b) = (upload(original).text_at("id"), upload(reordered).text_at("id"))
   wait(1s)
   expect ann().get("/matrices/{a}/renumberings/{b}").status() == 200
   expect ann().put("/sets/{name}", `{"properties":[["wide"]],"budget_bytes":1000}`).status() == 201
@@ -733,32 +717,28 @@ test "no sequence of requests breaks a rule, panics or gets a 500" (seed: reques
   request_search.run(with_server, seed, set_up_library)
 }
 
-// The files of the ticket for saved sets. E is a duplicate of C.
-table Letter | lines: Str {
-  a          | "2 2 2;1 1 1;2 2 2"
-  b          | "2 2 3;1 1 1;1 2 2;2 2 3"
-  c          | "2 2 4;1 1 2;1 2 1;2 1 1;2 2 3"
-  d          | "1 2 1;1 1 5"
-  e          | "2 2 4;1 1 3;1 2 1;2 1 1;2 2 2.0"
-  f          | "1 1 1;1 1 7"
+// Six small files, whose names and sizes the tests of sets spell out. E is a duplicate of C.
+table Letter | text: Text {
+  a          | file_of("real general", "2 2 2;1 1 1;2 2 2")
+  b          | file_of("real general", "2 2 3;1 1 1;1 2 2;2 2 3")
+  c          | file_of("real general", "2 2 4;1 1 2;1 2 1;2 1 1;2 2 3")
+  d          | file_of("real general", "1 2 1;1 1 5")
+  e          | file_of("real general", "2 2 4;1 1 3;1 2 1;2 1 1;2 2 2.0")
+  f          | file_of("real general", "1 1 1;1 1 7")
 }
 
-fn Letter.text(self) -> Text { "{banner}\n{@lines.replace(";", "\n")}\n" }
-
-fn Letter.id(self) -> Text { codec.hex(sha256.sha256(@text())) }
-
-fn Letter.add(self) { expect upload(@text(), @name.upper_ascii()).status() == 201 }
+fn Letter.id(self) -> Text { hash_of(@text) }
 
 fn with_a_to_e(scene: fn()) {
   with_server(() => {
-    for letter in Letter.all[..5] { letter.add() }
+    for letter in Letter.all[..5] { _ = add(letter.text, letter.name.upper_ascii()) }
     scene()
   })
 }
 
-// A JSON object with these members, in which each capital from A to F stands for that file's id.
-fn body_of(members: Str) -> Text {
-  var body = "\{{members}}"
+// A request with these members, in which each capital from A to F stands for that file's id.
+fn request_for(members: Str, budget: Int) -> Text {
+  var body = "\{{members}, \"budget_bytes\": {budget}}"
   for letter in Letter.all {
     body = body.replace(letter.name.upper_ascii(), "\"{letter.id()}\"")
   }
@@ -766,8 +746,8 @@ fn body_of(members: Str) -> Text {
   body
 }
 
-fn ask(members: Str, budget: Int) -> Reply {
-  ann().post("/selections", body_of("{members}, \"budget_bytes\": {budget}"))
+fn select(members: Str, budget: Int) -> Reply {
+  ann().post("/selections", request_for(members, budget))
 }
 
 // A set's letters, its bytes and what it leaves uncovered.
@@ -779,15 +759,16 @@ fn summary(set: Reply) -> Text {
 test "an item may be a list of properties" {
   with_a_to_e(() => {
     both = `"properties": [["symmetric", "single_block"]]`
-    expect summary(ask(both, 1000)) == "C 76 []"
-    expect summary(ask(both + `, "exclude": [C]`, 1000)) == "E 78 []"
-    expect summary(ask(both, 75)) == ` 0 [["symmetric","single_block"]]`
+    expect summary(select(both, 1000)) == "C 76 []"
+    expect summary(select(both + `, "exclude": [C]`, 1000)) == "E 78 []"
+    expect summary(select(both, 75)) == ` 0 [["symmetric","single_block"]]`
 
     repeated = `"properties": [["wide", "symmetric"], "tall", ["symmetric", "wide"], ["tall"]]`
-    expect summary(ask(repeated, 1000)) == ` 0 [["wide","symmetric"],"tall"]`
-    expect summary(ask(`"properties": [["tall", "tall"], "tall"]`, 1000)) == ` 0 [["tall","tall"]]`
+    expect summary(select(repeated, 1000)) == ` 0 [["wide","symmetric"],"tall"]`
+    expect summary(select(`"properties": [["tall", "tall"], "tall"]`, 1000))
+      == ` 0 [["tall","tall"]]`
     for bad in [`[[]]`, `[[["tall"]]]`, `[["pretty"]]`, `[1]`, `[null]`] {
-      expect ask("\"properties\": {bad}", 1000).status() == 400
+      expect select("\"properties\": {bad}", 1000).status() == 400
     }
   })
 }
@@ -802,10 +783,10 @@ fn pairs_of_properties(count: Int) -> Text {
 
 test "a request may have 32 different items, and no more" {
   with_server(() => {
-    expect ask(pairs_of_properties(32), 0).int_at("uncovered.size") == 32
-    expect ask(pairs_of_properties(33), 0).status() == 400
-    expect ask(pairs_of_properties(31) + `, "require": ["real", "real"]`, 0).status() == 200
-    expect ask(pairs_of_properties(32) + `, "require": ["real"]`, 0).status() == 400
+    expect select(pairs_of_properties(32), 0).int_at("uncovered.size") == 32
+    expect select(pairs_of_properties(33), 0).status() == 400
+    expect select(pairs_of_properties(31) + `, "require": ["real", "real"]`, 0).status() == 200
+    expect select(pairs_of_properties(32) + `, "require": ["real"]`, 0).status() == 400
   })
 }
 
@@ -813,30 +794,32 @@ const cholesky = `"require": ["symmetric"], "properties": ["wide", "diagonal"]`
 
 test "every file has what's required, and nothing that's forbidden" {
   with_a_to_e(() => {
-    expect summary(ask(cholesky, 1000)) == `AC 140 ["wide"]`
-    expect summary(ask(cholesky + `, "forbid": ["diagonal"]`, 1000)) == `C 76 ["wide","diagonal"]`
-    expect summary(ask(cholesky, 10)) == ` 0 ["wide","diagonal","symmetric"]`
-    expect summary(ask(`"forbid": ["symmetric", "wide"]`, 1000)) == "B 70 []"
-    expect summary(ask(`"require": ["wide"], "forbid": ["wide"]`, 1000)) == ` 0 ["wide"]`
-    expect summary(ask(`"require": ["tall"], "properties": [["tall"]]`, 1000)) == ` 0 [["tall"]]`
-    expect ask(`"require": [["wide"]]`, 1000).status() == 400
+    expect summary(select(cholesky, 1000)) == `AC 140 ["wide"]`
+    expect summary(select(cholesky + `, "forbid": ["diagonal"]`, 1000))
+      == `C 76 ["wide","diagonal"]`
+    expect summary(select(cholesky, 10)) == ` 0 ["wide","diagonal","symmetric"]`
+    expect summary(select(`"forbid": ["symmetric", "wide"]`, 1000)) == "B 70 []"
+    expect summary(select(`"require": ["wide"], "forbid": ["wide"]`, 1000)) == ` 0 ["wide"]`
+    expect summary(select(`"require": ["tall"], "properties": [["tall"]]`, 1000)) == ` 0 [["tall"]]`
+    expect select(`"require": [["wide"]]`, 1000).status() == 400
   })
 }
 
 test "unknown ids in exclude are ignored, however many there are" {
   with_a_to_e(() => {
     unknown = List.filled_by(2_000, at => "\"{at.zero_pad(64)}\"").join(", ")
-    expect summary(ask("\"exclude\": [A, B, D, E, \"\", {unknown}]", 1000)) == "C 76 []"
+    expect summary(select("\"exclude\": [A, B, D, E, \"\", {unknown}]", 1000)) == "C 76 []"
   })
 }
 
 test "included files come first, and count as chosen" {
   with_a_to_e(() => {
     twice = `"include": [E, C, E], "properties": ["symmetric", "wide"]`
-    expect summary(ask(twice, 212)) == "ECD 212 []"
-    expect summary(ask(twice, 211)) == `EC 154 ["wide"]`
-    expect error_of(ask(twice, 153)) == "422 over_budget"
-    expect summary(ask(`"include": [E], "properties": ["symmetric", "wide"]`, 1000)) == "EDA 200 []"
+    expect summary(select(twice, 212)) == "ECD 212 []"
+    expect summary(select(twice, 211)) == `EC 154 ["wide"]`
+    expect error_of(select(twice, 153)) == "422 over_budget"
+    expect summary(select(`"include": [E], "properties": ["symmetric", "wide"]`, 1000))
+      == "EDA 200 []"
   })
 }
 
@@ -844,37 +827,37 @@ fn error_of(reply: Reply) -> Text { "{reply.status()} {reply.text_at("error")}" 
 
 test "an include that can't be met gets the first error that applies to any of its ids" {
   with_a_to_e(() => {
-    ruled_out = ask(`"include": [A, B, D], "require": ["symmetric"]`, 0)
+    ruled_out = select(`"include": [A, B, D], "require": ["symmetric"]`, 0)
     expect error_of(ruled_out) == "422 ruled_out" and ruled_out.text_at("id") == Letter.b.id()
     expect ruled_out.text_at("message").contains(Letter.b.id())
 
     for id in ["0".repeat(64), "", "x".repeat(40_000)] {
-      unknown = ask("\"include\": [B, \"{id}\", F], \"require\": [\"symmetric\"]", 0)
+      unknown = select("\"include\": [B, \"{id}\", F], \"require\": [\"symmetric\"]", 0)
       expect error_of(unknown) == "422 unknown_file" and unknown.text_at("id") == id
     }
 
-    expect error_of(ask(`"include": [A], "exclude": [A]`, 1000)) == "422 ruled_out"
-    expect error_of(ask(`"include": [A], "forbid": ["diagonal"]`, 1000)) == "422 ruled_out"
-    expect error_of(ask(`"include": [F], "exclude": [F]`, 1000)) == "422 unknown_file"
+    expect error_of(select(`"include": [A], "exclude": [A]`, 1000)) == "422 ruled_out"
+    expect error_of(select(`"include": [A], "forbid": ["diagonal"]`, 1000)) == "422 ruled_out"
+    expect error_of(select(`"include": [F], "exclude": [F]`, 1000)) == "422 unknown_file"
   })
 }
 
 fn save(name: Str, members: Str, budget: Int = 1000) -> Reply {
-  ann().put("/sets/{name}", body_of("{members}, \"budget_bytes\": {budget}"))
+  ann().put("/sets/{name}", request_for(members, budget))
 }
 
 fn Letter.delete(self) -> Reply { ann().delete("/matrices/{@id()}") }
 
-fn Letter.downloads(self) -> Bool { ann().get("/matrices/{@id()}/file").body == @text() }
+fn Letter.downloads(self) -> Bool { ann().get("/matrices/{@id()}/file").body == @text }
 
 test "a saved set stays the same, and keeps its files, until it's replaced" {
   with_a_to_e(() => {
     saved = save("cholesky", cholesky)
     expect saved.status() == 201 and summary(saved) == `AC 140 ["wide"]`
     expect saved.text_at("name") == "cholesky" and saved.text_at("saved_by") == "ann"
-    expect saved.json_at("files") == ask(cholesky, 1000).json_at("files")
+    expect saved.json_at("files") == select(cholesky, 1000).json_at("files")
 
-    Letter.f.add()
+    _ = add(Letter.f.text, "F")
     wait(1h)
     power_loss()
     start([])
@@ -927,7 +910,7 @@ test "a set's name has 1 to 64 ASCII letters, digits, hyphens or underscores" {
 test "a save that's repeated with its idempotency key gets the first reply" {
   with_a_to_e(() => {
     repeating = ann().with_header("idempotency-key", "a-key-for-one-save")
-    body = body_of(`"include": [B], "budget_bytes": 70`)
+    body = request_for(`"include": [B]`, 70)
     first = repeating.put("/sets/bug", body)
     expect save("bug", cholesky).status() == 200 and Letter.b.delete().status() == 204
     expect repeating.put("/sets/bug", body).body == first.body
@@ -937,7 +920,7 @@ test "a save that's repeated with its idempotency key gets the first reply" {
 
 test "a file can be deleted once the last set that has it is" {
   with_a_to_e(() => {
-    Letter.f.add()
+    _ = add(Letter.f.text, "F")
     expect summary(save("cholesky", cholesky + `, "exclude": [A]`)) == `FC 134 ["wide"]`
     bug = save("Bug-17", `"include": [C]`, 76)
     expect bug.status() == 201 and summary(bug) == "C 76 []"
@@ -1114,17 +1097,17 @@ test "uploading a damaged file again mends it, and changes nothing else" {
 test "whatever had happened to a file, and whatever fails, an acknowledged upload is downloaded" {
   set_time_limit(120s)
   with_server(() => {
-    id = add(lower())
+    id = add(lower)
     damage = each(none, some(Damage.changed), some(Damage.removed))
-    if damage is some(kind) { kind.strike(lower()) }
-    again = simulate(() => upload(lower()))
+    if damage is some(kind) { kind.strike(lower) }
+    again = simulate(() => upload(lower))
     power_loss()
     start([])
     download = ann().get("/matrices/{id}/file")
     if again.end is :status(200) or damage is none {
-      expect download.body == lower()
+      expect download.body == lower
     } else {
-      expect download.body == lower() or download.status() == 503
+      expect download.body == lower or download.status() == 503
     }
 
     wait(1m)
@@ -1135,19 +1118,19 @@ test "whatever had happened to a file, and whatever fails, an acknowledged uploa
 test "a file can be downloaded while it's uploaded again" {
   set_time_limit(120s)
   with_server(() => {
-    id = add(lower())
+    id = add(lower)
     simulate(only: [], () => tasks.map_index(4, caller => {
       for _ in 0..3 {
         if caller < 2 {
-          expect upload(lower()).status() == 200
+          expect upload(lower).status() == 200
         } else {
-          expect ann().get("/matrices/{id}/file").body == lower()
+          expect ann().get("/matrices/{id}/file").body == lower
         }
       }
     }))
 
     wait(1m)
-    expect copies_of(lower()).size == 1
+    expect copies_of(lower).size == 1
   })
 }
 
@@ -1207,16 +1190,16 @@ test "a stored file that would now be refused keeps its description and matches,
     (text, read_as) =
       (file_of("real general", "1 1 1;1 1 1e-999"), file_of("real general", "1 1 0"))
     start_with_earlier_file(text, read_as)
-    path = "/matrices/{parsed.id_of(text)}"
+    path = "/matrices/{hash_of(text)}"
     described = ann().get(path)
-    twin = upload(read_as)
-    expect_duplicates(described, twin)
+    twin = add(read_as)
+    expect_duplicates(described.text_at("id"), twin)
 
     Damage.removed.strike(text)
     again = upload(text)
     expect again.status() == 200 and again.body == described.body
     expect ann().get("{path}/file").body == text
-    expect_duplicates(described, twin)
+    expect_duplicates(described.text_at("id"), twin)
 
     // Once it's deleted, it's a new file, even to an upload that has already begun.
     statuses = simulate(only: [], () => tasks.map_index(2, caller => {
@@ -1235,7 +1218,7 @@ fn unknown_name_in(reply: Reply) -> Text {
 
 test "a misspelled filter is refused, and changes nothing" {
   with_server(() => {
-    for cells in ["1 2; 3 4", "1; 2", "3; 4"] { _ = add_grid(cells) }
+    for cells in ["1 2; 3 4", "1; 2", "3; 4"] { _ = add(file_text(matrix_of(cells))) }
     body = `{"budget_bytes": 1000}`
     expect ann().put("/sets/kept", body).status() == 201
 
@@ -1314,6 +1297,6 @@ test "a query's names are read as its values are" {
       expect unknown_name_in(ann().get("/sets?{query}")) == name
     }
 
-    expect upload(lower(), "a.mtx&note=other-routes-ignore-this").status() == 201
+    expect upload(lower, "a.mtx&note=other-routes-ignore-this").status() == 201
   })
 }

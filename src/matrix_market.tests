@@ -1,9 +1,9 @@
 import random
-import ./grids { matrix_of, sparse }
+import ./grids { file_of, matrix_of, sparse }
 
-// Parses a file of this kind, whose other lines are separated by semicolons.
+// Parses a file as `file_of` writes it, but with no final newline.
 fn read_file(kind: Str, lines: Str, entry_limit: Size = max_entries) -> Matrix {
-  parse("%%MatrixMarket matrix coordinate {kind}\n{lines.replace(";", "\n")}", entry_limit).matrix
+  parse(file_of(kind, lines).trim_suffix("\n"), entry_limit).matrix
 }
 
 test "order, spelling, comments and explicit zeros don't change the matrix" {

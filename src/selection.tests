@@ -199,7 +199,7 @@ fn plain_items(wanted: Wanted) -> List<Item> {
   items
 }
 
-// Holds the answer to the ticket's words, and its cover to that of every set that's allowed.
+// Compares the answer with a plain reading of the request, and its cover with every allowed set's.
 fn expect_plain_answer(library: [Candidate], wanted: Wanted) {
   var included = List<Candidate>()
   for id in wanted.include {
@@ -238,7 +238,7 @@ fn expect_plain_answer(library: [Candidate], wanted: Wanted) {
   }
 }
 
-test "any request is answered as the ticket says" (seed: u64) {
+test "any request gets the answer that a plain model gives" (seed: u64) {
   var rng = random.new(seed)
   library = crowded_library(edit rng)
   for _ in 0..20 { expect_plain_answer(library, random_request(edit rng)) }
