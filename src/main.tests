@@ -1,51 +1,34 @@
 // These tests run the real server on a simulated network, disk and clock.
-import codec
 import io
 import json { Json }
 import random
-import sha256
 import tasks
 import server/access_test { Customer }
 import server/request_search
 import server/rules
-import server/scenarios { Reply, TestClient, anonymous, as_user, kill, power_loss, start, wait }
+import server/scenarios { Reply, anonymous, as_user, kill, power_loss, start, wait }
 import server/store
 import server/two_worlds
 import ./grids { file_of, file_text, matrix_of, rings, shuffled }
 import ./matrix { Entry, Matrix }
-import ./properties { Property }
+import ./parsed
 import ./renumbering
 import ./state { StoredFile }
-import ./parsed
+import ./scenes/calls {
+  add, ann, error_of, expect_duplicates, hash_of, lower, matches_of, original, reordered,
+  rows_swapped, upload,
+}
+import ./scenes/letters { save }
 
 with scenarios
 
-const token = "a-token-that-is-only-for-tests"
+pub const token = "a-token-that-is-only-for-tests"
+
 const banner = "%%MatrixMarket matrix coordinate real general"
 
-fn with_server(scene: fn()) {
+pub fn with_server(scene: fn()) {
   scenarios.run(main, settings: ["MAINTAINER_TOKENS=ann:{token}"], scene)
 }
-
-fn ann() -> TestClient {
-  as_user("ann").with_header("authorization", "Bearer {token}")
-}
-
-fn upload(text: Str, name: Str = "a.mtx") -> Reply {
-  ann().post("/matrices?name={name}", text, :text)
-}
-
-// Uploads a file that has to be new, and returns its id.
-fn add(text: Str, name: Str = "a.mtx") -> Text {
-  added = upload(text, name)
-  expect added.status() == 201
-  added.text_at("id")
-}
-
-// The id that a file should get.
-fn hash_of(text: Str) -> Text { codec.hex(sha256.sha256(text)) }
-
-const lower = file_of("real general", "2 2 3;1 1 1;2 1 2;2 2 3")
 
 test "the same bytes are stored once, under their first name" {
   with_server(() => {
@@ -166,8 +149,6 @@ test "a stored file's structure is described" {
   })
 }
 
-fn matches_of(id: Str) -> Reply { ann().get("/matrices/{id}/matches") }
-
 test "files that only share a fingerprint remain possible matches" {
   with_server(() => {
     (a, b) = (add(file_text(rings([6]))), add(file_text(rings([3, 3]))))
@@ -186,11 +167,6 @@ test "files that only share a fingerprint remain possible matches" {
     expect matches_of("unknown").status() == 404
   })
 }
-
-// Three orderings of one matrix.
-const original = file_text(matrix_of("1 2 0; 0 0 3"))
-const reordered = file_text(matrix_of("3 0 0; 0 1 2"))
-const rows_swapped = file_text(matrix_of("0 0 3; 1 2 0"))
 
 test "a reordered copy is a duplicate, with its renumbering in each direction" {
   with_server(() => {
@@ -259,12 +235,6 @@ test "a file that's deleted during a comparison leaves nothing behind, and can c
     wait(1m)
     expect matches_of(b).text_at("duplicates.0.id") == a
   })
-}
-
-fn expect_duplicates(a: Str, b: Str) {
-  wait(1m)
-  found = matches_of(a)
-  expect found.int_at("duplicates.size") == 1 and found.text_at("duplicates.0.id") == b
 }
 
 fn has_properties(file: Reply, names: [Str]) -> Bool {
@@ -410,44 +380,6 @@ test "a list can be narrowed to the files that have some properties" {
     both = ann().get("/matrices?property=symmetric&property=single_block")
     expect both.int_at("matrices.size") == 1 and both.text_at("matrices.0.id") == ids[1]
     expect ann().get("/matrices?property=pretty").status() == 400
-  })
-}
-
-test "a selection's budget counts the bytes that are really downloaded" {
-  with_server(() => {
-    ids = [add(file_text(matrix_of("1 2"))), add(lower + "% né à Paris\n")]
-    needed = ids.sum(id => ann().get("/matrices/{id}/file").bytes().size)
-    wanted = `"properties": ["wide", "lower_triangular", "complex"]`
-
-    enough = select(wanted, needed)
-    expect enough.int_at("total_bytes") == needed and enough.json_at("uncovered") == `["complex"]`
-
-    short = select(wanted, needed - 1)
-    expect short.int_at("files.size") == 1 and short.text_at("files.0.id") == ids[0]
-    expect short.json_at("uncovered") == `["lower_triangular","complex"]`
-  })
-}
-
-test "a selection has one of two duplicates, and never a deleted file" {
-  with_server(() => {
-    (a, b) = (add(original), add(reordered + "% longer\n"))
-    wide_twice = `"properties": ["wide", "wide"]`
-    for id in [a, b] {
-      chosen = select(wide_twice, 1_000)
-      expect chosen.int_at("files.size") == 1 and chosen.text_at("files.0.id") == id
-      expect ann().delete("/matrices/{id}").status() == 204
-    }
-
-    expect select(wide_twice, 1_000).body == `{"files":[],"total_bytes":0,"uncovered":["wide"]}`
-  })
-}
-
-test "a selection that can't be understood is refused" {
-  with_server(() => {
-    expect select(`"properties": ["pretty"]`, 100).status() == 400
-    expect select(`"properties": []`, -1).status() == 400
-    expect ann().post("/selections", `{"property":["tall"],"budget_bytes":1}`).status() == 400
-    expect ann().post("/selections", `{"properties":["tall"]}`).status() == 400
   })
 }
 
@@ -715,322 +647,6 @@ fn set_up_library(name: Str) -> Customer {
 
 test "no sequence of requests breaks a rule, panics or gets a 500" (seed: request_search.Seed) {
   request_search.run(with_server, seed, set_up_library)
-}
-
-// Six small files, whose names and sizes the tests of sets spell out. E is a duplicate of C.
-table Letter | text: Text {
-  a          | file_of("real general", "2 2 2;1 1 1;2 2 2")
-  b          | file_of("real general", "2 2 3;1 1 1;1 2 2;2 2 3")
-  c          | file_of("real general", "2 2 4;1 1 2;1 2 1;2 1 1;2 2 3")
-  d          | file_of("real general", "1 2 1;1 1 5")
-  e          | file_of("real general", "2 2 4;1 1 3;1 2 1;2 1 1;2 2 2.0")
-  f          | file_of("real general", "1 1 1;1 1 7")
-}
-
-fn Letter.id(self) -> Text { hash_of(@text) }
-
-fn with_a_to_e(scene: fn()) {
-  with_server(() => {
-    for letter in Letter.all[..5] { _ = add(letter.text, letter.name.upper_ascii()) }
-    scene()
-  })
-}
-
-// A request with these members, in which each capital from A to F stands for that file's id.
-fn request_for(members: Str, budget: Int) -> Text {
-  var body = "\{{members}, \"budget_bytes\": {budget}}"
-  for letter in Letter.all {
-    body = body.replace(letter.name.upper_ascii(), "\"{letter.id()}\"")
-  }
-
-  body
-}
-
-fn select(members: Str, budget: Int) -> Reply {
-  ann().post("/selections", request_for(members, budget))
-}
-
-// A set's letters, its bytes and what it leaves uncovered.
-fn summary(set: Reply) -> Text {
-  letters = List.filled_by(set.int_at("files.size"), at => set.text_at("files.{at}.name"))
-  "{letters.join("")} {set.int_at("total_bytes")} {set.json_at("uncovered")}"
-}
-
-test "an item may be a list of properties" {
-  with_a_to_e(() => {
-    both = `"properties": [["symmetric", "single_block"]]`
-    expect summary(select(both, 1000)) == "C 76 []"
-    expect summary(select(both + `, "exclude": [C]`, 1000)) == "E 78 []"
-    expect summary(select(both, 75)) == ` 0 [["symmetric","single_block"]]`
-
-    repeated = `"properties": [["wide", "symmetric"], "tall", ["symmetric", "wide"], ["tall"]]`
-    expect summary(select(repeated, 1000)) == ` 0 [["wide","symmetric"],"tall"]`
-    expect summary(select(`"properties": [["tall", "tall"], "tall"]`, 1000))
-      == ` 0 [["tall","tall"]]`
-    for bad in [`[[]]`, `[[["tall"]]]`, `[["pretty"]]`, `[1]`, `[null]`] {
-      expect select("\"properties\": {bad}", 1000).status() == 400
-    }
-  })
-}
-
-// That many different lists of two properties, each written in both orders.
-fn pairs_of_properties(count: Int) -> Text {
-  pairs = Property.all[2..].flat_map(other => [(Property.square, other), (Property.tall, other)])
-  written =
-    pairs[..count].map(((a, b)) => "[\"{a.name}\", \"{b.name}\"], [\"{b.name}\", \"{a.name}\"]")
-  "\"properties\": [{written.join(", ")}]"
-}
-
-test "a request may have 32 different items, and no more" {
-  with_server(() => {
-    expect select(pairs_of_properties(32), 0).int_at("uncovered.size") == 32
-    expect select(pairs_of_properties(33), 0).status() == 400
-    expect select(pairs_of_properties(31) + `, "require": ["real", "real"]`, 0).status() == 200
-    expect select(pairs_of_properties(32) + `, "require": ["real"]`, 0).status() == 400
-  })
-}
-
-const cholesky = `"require": ["symmetric"], "properties": ["wide", "diagonal"]`
-
-test "every file has what's required, and nothing that's forbidden" {
-  with_a_to_e(() => {
-    expect summary(select(cholesky, 1000)) == `AC 140 ["wide"]`
-    expect summary(select(cholesky + `, "forbid": ["diagonal"]`, 1000))
-      == `C 76 ["wide","diagonal"]`
-    expect summary(select(cholesky, 10)) == ` 0 ["wide","diagonal","symmetric"]`
-    expect summary(select(`"forbid": ["symmetric", "wide"]`, 1000)) == "B 70 []"
-    expect summary(select(`"require": ["wide"], "forbid": ["wide"]`, 1000)) == ` 0 ["wide"]`
-    expect summary(select(`"require": ["tall"], "properties": [["tall"]]`, 1000)) == ` 0 [["tall"]]`
-    expect select(`"require": [["wide"]]`, 1000).status() == 400
-  })
-}
-
-test "unknown ids in exclude are ignored, however many there are" {
-  with_a_to_e(() => {
-    unknown = List.filled_by(2_000, at => "\"{at.zero_pad(64)}\"").join(", ")
-    expect summary(select("\"exclude\": [A, B, D, E, \"\", {unknown}]", 1000)) == "C 76 []"
-  })
-}
-
-test "included files come first, and count as chosen" {
-  with_a_to_e(() => {
-    twice = `"include": [E, C, E], "properties": ["symmetric", "wide"]`
-    expect summary(select(twice, 212)) == "ECD 212 []"
-    expect summary(select(twice, 211)) == `EC 154 ["wide"]`
-    expect error_of(select(twice, 153)) == "422 over_budget"
-    expect summary(select(`"include": [E], "properties": ["symmetric", "wide"]`, 1000))
-      == "EDA 200 []"
-  })
-}
-
-fn error_of(reply: Reply) -> Text { "{reply.status()} {reply.text_at("error")}" }
-
-test "an include that can't be met gets the first error that applies to any of its ids" {
-  with_a_to_e(() => {
-    ruled_out = select(`"include": [A, B, D], "require": ["symmetric"]`, 0)
-    expect error_of(ruled_out) == "422 ruled_out" and ruled_out.text_at("id") == Letter.b.id()
-    expect ruled_out.text_at("message").contains(Letter.b.id())
-
-    for id in ["0".repeat(64), "", "x".repeat(40_000)] {
-      unknown = select("\"include\": [B, \"{id}\", F], \"require\": [\"symmetric\"]", 0)
-      expect error_of(unknown) == "422 unknown_file" and unknown.text_at("id") == id
-    }
-
-    expect error_of(select(`"include": [A], "exclude": [A]`, 1000)) == "422 ruled_out"
-    expect error_of(select(`"include": [A], "forbid": ["diagonal"]`, 1000)) == "422 ruled_out"
-    expect error_of(select(`"include": [F], "exclude": [F]`, 1000)) == "422 unknown_file"
-  })
-}
-
-fn save(name: Str, members: Str, budget: Int = 1000) -> Reply {
-  ann().put("/sets/{name}", request_for(members, budget))
-}
-
-fn Letter.delete(self) -> Reply { ann().delete("/matrices/{@id()}") }
-
-fn Letter.downloads(self) -> Bool { ann().get("/matrices/{@id()}/file").body == @text }
-
-test "a saved set stays the same, and keeps its files, until it's replaced" {
-  with_a_to_e(() => {
-    saved = save("cholesky", cholesky)
-    expect saved.status() == 201 and summary(saved) == `AC 140 ["wide"]`
-    expect saved.text_at("name") == "cholesky" and saved.text_at("saved_by") == "ann"
-    expect saved.json_at("files") == select(cholesky, 1000).json_at("files")
-
-    _ = add(Letter.f.text, "F")
-    wait(1h)
-    power_loss()
-    start([])
-    expect ann().get("/sets/cholesky").body == saved.body
-    expect error_of(Letter.a.delete()) == "409 in_use" and Letter.a.downloads()
-    expect ann().get("/sets?file={Letter.a.id()}").body == `{"sets":["cholesky"]}`
-    expect Letter.e.delete().status() == 204
-
-    expect error_of(save("cholesky", `"include": [C]`, 75)) == "422 over_budget"
-    expect save("cholesky", `"properties": [[]]`).status() == 400
-    expect ann().get("/sets/cholesky").body == saved.body
-
-    replaced = save("cholesky", cholesky + `, "exclude": [A]`)
-    expect replaced.status() == 200 and summary(replaced) == `FC 134 ["wide"]`
-    expect replaced.text_at("saved_at") > saved.text_at("saved_at")
-    expect Letter.a.delete().status() == 204
-    expect ann().get("/sets/cholesky").body == replaced.body
-  })
-}
-
-test "a saved set's request can be sent again" {
-  with_a_to_e(() => {
-    saved = save(
-      "all",
-      `"properties": [["tall"], "wide"], "require": ["real"], "forbid": ["large"], "include": [E, E], "exclude": [B, "\u00e9\n"]`,
-    )
-    expect summary(saved) == `EDA 200 [["tall"]]`
-    expect summary(ann().post("/selections", saved.json_at("request"))) == summary(saved)
-    expect ann().put("/sets/all", saved.json_at("request")).json_at("request")
-      == saved.json_at("request")
-  })
-}
-
-test "a set's name has 1 to 64 ASCII letters, digits, hyphens or underscores" {
-  with_server(() => {
-    for name in ["a", "A", "az-AZ_09", "n".repeat(64)] {
-      expect save(name, cholesky).status() == 201
-    }
-
-    for name in ["", "a.b", "a%20b", "a/b", "%C3%A9", "n".repeat(65), "n".repeat(4_000)] {
-      expect save(name, cholesky).status() == 400
-      expect ann().get("/sets/{name}").status() == 404
-      expect ann().delete("/sets/{name}").status() == 404
-    }
-
-    expect ann().get("/sets").body == `{"sets":["A","a","az-AZ_09","` + "n".repeat(64) + `"]}`
-  })
-}
-
-test "a save that's repeated with its idempotency key gets the first reply" {
-  with_a_to_e(() => {
-    repeating = ann().with_header("idempotency-key", "a-key-for-one-save")
-    body = request_for(`"include": [B]`, 70)
-    first = repeating.put("/sets/bug", body)
-    expect save("bug", cholesky).status() == 200 and Letter.b.delete().status() == 204
-    expect repeating.put("/sets/bug", body).body == first.body
-    expect summary(ann().get("/sets/bug")) == `AC 140 ["wide"]`
-  })
-}
-
-test "a file can be deleted once the last set that has it is" {
-  with_a_to_e(() => {
-    _ = add(Letter.f.text, "F")
-    expect summary(save("cholesky", cholesky + `, "exclude": [A]`)) == `FC 134 ["wide"]`
-    bug = save("Bug-17", `"include": [C]`, 76)
-    expect bug.status() == 201 and summary(bug) == "C 76 []"
-    for query in ["", "?file={Letter.c.id()}"] {
-      expect ann().get("/sets{query}").body == `{"sets":["Bug-17","cholesky"]}`
-    }
-
-    for id in [Letter.a.id(), "", "unknown"] {
-      expect ann().get("/sets?file={id}").body == `{"sets":[]}`
-    }
-
-    expect ann().delete("/sets/cholesky").status() == 204 and Letter.f.downloads()
-    expect ann().get("/sets/cholesky").status() == 404
-    expect ann().delete("/sets/cholesky").status() == 404
-    expect Letter.f.delete().status() == 204 and error_of(Letter.c.delete()) == "409 in_use"
-    expect ann().delete("/sets/Bug-17").status() == 204 and Letter.c.delete().status() == 204
-  })
-}
-
-test "there may be 100 sets, even if two saves want the last place, and one can then be replaced" {
-  set_time_limit(120s)
-  with_server(() => {
-    for at in 0..99 { expect save("{at}", cholesky).status() == 201 }
-    replies = simulate(only: [], () => tasks.map_index(2, at => save("last-{at}", cholesky)))
-    expect replies.map(reply => reply.status()).sorted() == [201, 409]
-    expect error_of(save("more", cholesky)) == "409 too_many_sets"
-    expect save("0", cholesky).status() == 200 and ann().get("/sets").int_at("sets.size") == 100
-    expect ann().delete("/sets/0").status() == 204 and save("more", cholesky).status() == 201
-  })
-}
-
-// The set's files can all be downloaded, and it's listed under just those.
-fn expect_whole(name: Str) {
-  letters = summary(ann().get("/sets/{name}")).cut(' ').0.lower_ascii()
-  for letter in Letter.all {
-    is_in_set = letters.contains(letter.name)
-    expect ann().get("/sets?file={letter.id()}").contains("\"{name}\"") == is_in_set
-    if is_in_set {
-      expect letter.downloads() and error_of(letter.delete()) == "409 in_use"
-    }
-  }
-}
-
-test "if a file is deleted as a set is saved, the set has it or is selected without it" {
-  set_time_limit(120s)
-  with_a_to_e(() => {
-    is_included = each(false, true)
-    members = if is_included { cholesky + `, "include": [C]` } else { cholesky }
-    replies = simulate(only: [], () => tasks.map_index(2, caller => {
-      if caller == 0 { Letter.c.delete() } else { save("raced", members) }
-    }))
-
-    (deletion, saved) = (replies[0], replies[1])
-    if deletion.status() != 204 {
-      expect error_of(deletion) == "409 in_use"
-      expect summary(saved) == if is_included { `CA 140 ["wide"]` } else { `AC 140 ["wide"]` }
-    } else if is_included {
-      expect error_of(saved) == "422 unknown_file" and ann().get("/sets/raced").status() == 404
-      return
-    } else {
-      expect summary(saved) == `AE 142 ["wide"]`
-    }
-
-    wait(48h)
-    expect ann().get("/sets/raced").body == saved.body
-    expect_whole("raced")
-  })
-}
-
-test "of two saves under one new name, one adds the set and the other replaces it" {
-  with_a_to_e(() => {
-    requests = [cholesky, `"require": ["wide"]`]
-    replies = simulate(only: [], () => tasks.map_index(2, at => save("shared", requests[at])))
-    expect replies.map(reply => reply.status()).sorted() == [200, 201]
-    expect ann().get("/sets/shared").body
-      == replies.first_where(reply => reply.status() == 200)?.body
-    expect_whole("shared")
-  })
-}
-
-test "whatever fails, a set is replaced wholly or not at all, and keeps its files" {
-  set_time_limit(120s)
-  with_a_to_e(() => {
-    first = save("kept", cholesky)
-    second = simulate(() => {
-      replacing = save("kept", cholesky + `, "exclude": [A, C]`)
-      _ = Letter.a.delete()
-      replacing
-    })
-
-    found = ann().get("/sets/kept")
-    if second.end is :status(200) { expect found.body == second.body }
-    expect found.body == first.body or summary(found) == `E 78 ["wide","diagonal"]`
-    expect_whole("kept")
-  })
-}
-
-test "whatever fails, a set is deleted wholly or not at all" {
-  set_time_limit(120s)
-  with_a_to_e(() => {
-    saved = save("going", cholesky)
-    deletion = simulate(() => ann().delete("/sets/going"))
-    found = ann().get("/sets/going")
-    if deletion.end is :status(204) or found.status() != 200 {
-      expect found.status() == 404 and Letter.a.downloads() and Letter.a.delete().status() == 204
-    } else {
-      expect found.body == saved.body
-      expect_whole("going")
-    }
-  })
 }
 
 // What may happen to a stored file on the disk.
