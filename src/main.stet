@@ -22,7 +22,6 @@
 import cores
 import settings
 import system
-import server/attachments
 import server/auth
 import server/config
 import server/http
@@ -33,11 +32,7 @@ import ./match_routes
 import ./matches
 import ./selection_routes
 import ./set_routes
-import ./state { database }
-
-const store_options = saved_state.Options {
-  files: attachments.Options { max_bytes_per_owner: system.no_limit, max_files_per_owner: 100_000 },
-}
+import ./state { database, store_options }
 
 fn add_routes(edit router: http.Router<Text>) {
   claim before http.Router.adds(_, route, _) {

@@ -1,22 +1,21 @@
 // These tests run the real server on a simulated network, disk and clock.
 import io
 import json { Json }
-import random
 import tasks
 import server/access_test { Customer }
+import server/attachments
 import server/request_search
 import server/rules
 import server/scenarios { Reply, kill, power_loss, start, wait }
 import server/store
-import ./grids { file_of, file_text, matrix_of, rings, shuffled }
-import ./matrix { Entry, Matrix }
+import ./grids { file_of, file_text, matrix_of }
+import ./matrix { Matrix }
 import ./parsed
-import ./renumbering
 import ./state { StoredFile }
 import ./scenes/calls {
-  add, ann, expect_duplicates, hash_of, lower, matches_of, original, reordered, rows_swapped,
-  upload,
+  add, ann, expect_duplicates, hash_of, lower, matches_of, original, reordered, upload,
 }
+import ./scenes/disk { Damage, copies_of }
 import ./scenes/letters { save }
 
 with scenarios
@@ -111,94 +110,6 @@ test "a stored file's structure is described" {
     expect shown.json_at("structure.symmetry.structural") == "false"
     expect shown.json_at("structure.bandwidth") == `{"lower":1,"upper":0}`
     expect shown.json_at("structure.blocks.largest") == `{"rows":2,"columns":2,"nonzeros":3}`
-  })
-}
-
-test "files that only share a fingerprint remain possible matches" {
-  with_server(() => {
-    (a, b) = (add(file_text(rings([6]))), add(file_text(rings([3, 3]))))
-    unrelated = add(file_text(matrix_of("1 2")))
-    wait(1m)
-    for (id, other) in [(a, b), (b, a)] {
-      found = matches_of(id)
-      expect found.int_at("possible_matches.size") == 1
-      expect found.text_at("possible_matches.0.id") == other
-      expect found.text_at("possible_matches.0.search") == "none_found"
-      expect found.int_at("duplicates.size") == 0
-      expect ann().get("/matrices/{id}/renumberings/{other}").status() == 404
-    }
-
-    expect matches_of(unrelated).int_at("possible_matches.size") == 0
-    expect matches_of("unknown").status() == 404
-  })
-}
-
-test "a reordered copy is a duplicate, with its renumbering in each direction" {
-  with_server(() => {
-    (a, b) = (add(original), add(reordered))
-    wait(1m)
-    kill()
-    start([])
-    expect matches_of(a).text_at("duplicates.0.id") == b
-    expect matches_of(b).text_at("duplicates.0.id") == a
-    expect matches_of(a).int_at("possible_matches.size") == 0
-    expect ann().get("/matrices/{a}/renumberings/{b}").body == `{"rows":[2,1],"columns":[2,3,1]}`
-    expect ann().get("/matrices/{b}/renumberings/{a}").body == `{"rows":[2,1],"columns":[3,1,2]}`
-  })
-}
-
-test "a copy is only a possible match until its comparison has been saved" {
-  with_server(() => {
-    a = add(original)
-    (_, found) = simulate(only: [], () => (add(reordered), matches_of(a)))
-    if found.contains("pending") {
-      expect found.json_at("duplicates") == "[]" and found.int_at("possible_matches.size") == 1
-    } else {
-      expect found.text_at("duplicates.0.search") == "verified"
-    }
-  })
-}
-
-test "copies that arrive at the same time all find each other" {
-  with_server(() => {
-    copies = [original, reordered, rows_swapped]
-    ids = simulate(only: [], () => tasks.map_index(3, at => add(copies[at])))
-    wait(1m)
-    for id in ids { expect matches_of(id).int_at("duplicates.size") == 2 }
-  })
-}
-
-test "whatever fails, a stored copy ends up as a duplicate" {
-  set_time_limit(120s)
-  with_server(() => {
-    a = add(original)
-    simulate(() => {
-      _ = upload(reordered)
-      wait(1s)
-    })
-
-    b = upload(reordered).text_at("id")
-    wait(15m)
-    expect matches_of(a).text_at("duplicates.0.id") == b
-  })
-}
-
-test "a file that's deleted during a comparison leaves nothing behind, and can come back" {
-  with_server(() => {
-    a = add(original)
-    b = simulate(only: [], () => {
-      added = add(reordered)
-      expect ann().delete("/matrices/{a}").status() == 204
-      added
-    })
-
-    wait(1m)
-    expect matches_of(b).body == `{"duplicates":[],"possible_matches":[]}`
-    expect ann().get("/matrices/{b}/renumberings/{a}").status() == 404
-
-    _ = add(original)
-    wait(1m)
-    expect matches_of(b).text_at("duplicates.0.id") == a
   })
 }
 
@@ -481,124 +392,8 @@ fn main_with_bad_reads() -> u8 {
   0
 }
 
-fn with_bad_reads(scene: fn()) {
+pub fn with_bad_reads(scene: fn()) {
   scenarios.run(main_with_bad_reads, settings: ["MAINTAINER_TOKENS=ann:{token}"], scene)
-}
-
-fn stop_and_count_renumberings() -> Int {
-  scenarios.send_sigterm()
-  with saved_state.Store = saved_state_disk.open_in(database, "data", store_options) {
-    store.read_state(database.state(), state => state.renumberings.size())
-  }
-}
-
-// A file may have 199 of them, of 16 MB each, and that's more than one change has time to read.
-test "a deletion doesn't wait to read the file's renumberings" {
-  with_bad_reads(() => {
-    (a, b) = (add(original), add(reordered))
-    wait(1s)
-    start(["UNREADABLE={b}"])
-    expect ann().get("/matrices/{a}/renumberings/{b}").status() == 503
-    expect ann().delete("/matrices/{a}").status() == 204
-    expect matches_of(b).body == `{"duplicates":[],"possible_matches":[]}`
-    expect ann().get("/matrices/{a}/renumberings/{b}").status() == 404
-
-    expect stop_and_count_renumberings() == 1
-    start(["UNREADABLE="])
-    wait(1m)
-    expect stop_and_count_renumberings() == 0
-  })
-}
-
-test "a file's renumberings are all removed soon after it, and it can come back meanwhile" {
-  set_time_limit(120s)
-  with_server(() => {
-    ids = [original, reordered, rows_swapped].map(text => add(text))
-    wait(1s)
-    simulate(only: [], () => {
-      expect ann().delete("/matrices/{ids[0]}").status() == 204
-      _ = add(original)
-      wait(1s)
-    })
-
-    for other in ids[1..] {
-      expect ann().get("/matrices/{ids[0]}/renumberings/{other}").status() == 200
-    }
-
-    expect ann().delete("/matrices/{ids[0]}").status() == 204
-    wait(1s)
-    expect stop_and_count_renumberings() == 1
-  })
-}
-
-test "a comparison that fails for days is finished once it can be" {
-  with_bad_reads(() => {
-    a = add(original)
-    start(["UNREADABLE={a}"])
-    b = add(reordered)
-    wait(100h)
-    expect matches_of(a).text_at("possible_matches.0.search") == "pending"
-    start(["UNREADABLE="])
-    wait(1h)
-    expect matches_of(a).text_at("duplicates.0.id") == b
-  })
-}
-
-// This leaves out zeros, since the store's files grow ahead of what's written to them.
-fn bytes_on_disk() -> Int {
-  scenarios.main_host().edit_disk(disk => {
-    disk.files.map((_, contents) => contents.count(byte => byte != 0)).sum()
-  })
-}
-
-test "tiny files with many empty rows take little disk to compare" {
-  with_server(() => {
-    a = add(file_of("real general", "50000 50000 1;1 1 1"))
-    before = bytes_on_disk()
-    _ = add(file_of("real general", "50000 50000 1;2 3 1"))
-    wait(1s)
-    expect matches_of(a).int_at("duplicates.size") == 1
-    expect bytes_on_disk() - before < 10_000
-  })
-}
-
-// Up to 20 entries, among the first few rows and columns of up to 20,000.
-fn mostly_empty(edit rng: random.Rng) -> Matrix {
-  (rows, columns) = (1 + rng.below(20_000), 1 + rng.below(20_000))
-  positions = Set.of(
-    List.filled_by(1 + rng.below(20), _ => (rng.below(min(rows, 12)), rng.below(min(columns, 12))))
-  )
-
-  entries =
-    positions.map(((i, j)) => Entry { row: u32(i), column: u32(j), value: matrix.Value(1.0) })
-  Matrix(rows, columns, entries) catch _ { panic("a set repeats nothing") }
-}
-
-data Numbering is Json { rows: List<u32>, columns: List<u32> }
-
-fn expect_renumbering(from: Matrix, to: Matrix) {
-  reply = ann().get("/matrices/{hash_of(file_text(from))}/renumberings/{hash_of(file_text(to))}")
-  shown = json.decode<Numbering>(reply.body)
-  expect renumbering.verify(from, to, shown.rows.map(n => n - 1), shown.columns.map(n => n - 1))
-    is not none
-}
-
-test "the disk that a duplicate takes depends on its entries, and not on its shape" (seed: u64) {
-  set_time_limit(120s)
-  var rng = random.new(seed)
-  first = mostly_empty(edit rng)
-  second = shuffled(edit rng, first)
-  if second == first { return }
-
-  with_server(() => {
-    _ = add(file_text(first))
-    before = bytes_on_disk()
-    _ = add(file_text(second))
-    wait(1s)
-    expect bytes_on_disk() - before < 10_000
-    expect_renumbering(first, second)
-    expect_renumbering(second, first)
-  })
 }
 
 // The search calls this for several customers, who share the library and so the two files.
@@ -612,37 +407,6 @@ fn set_up_library(name: Str) -> Customer {
 
 test "no sequence of requests breaks a rule, panics or gets a 500" (seed: request_search.Seed) {
   request_search.run(with_server, seed, set_up_library)
-}
-
-// What may happen to a stored file on the disk.
-type Damage = changed | cut_short | emptied | removed
-
-// The paths of the uploads on the disk that have this text in them.
-fn copies_of(text: Str) -> List<Text> {
-  scenarios.main_host().edit_disk(disk => {
-    disk.files.filter_map((path, contents) => {
-      if path.contains("/blobs/") and contents.contains(text) { some(path) } else { none }
-    })
-  })
-}
-
-// Stops the server, damages its copy of this text, and starts it again.
-fn Damage.strike(self, text: Str) {
-  scenarios.send_sigterm()
-  for path in copies_of(text) {
-    scenarios.main_host().edit_disk(disk => {
-      edit contents = disk.files.get(path) else panic("it was just found")
-      start_of_text = contents.find_bytes(text) else panic("it was just found")
-      match self {
-        :changed => contents[start_of_text + text.size - 1] ^= 1
-        :cut_short => contents.truncate(start_of_text + text.size / 2)
-        :emptied => contents.clear()
-        :removed => _ = disk.files.swap_remove(path)
-      }
-    })
-  }
-
-  start([])
 }
 
 test "uploading a damaged file again mends it, and changes nothing else" {

@@ -1,4 +1,5 @@
 // The stored data, and the rules that every change to it has to pass.
+import system
 import server/attachments
 import server/saved_state { Tx }
 import server/store
@@ -130,6 +131,10 @@ pub spec fn State.has_whole_sets(self) -> Bool {
 pub proof fn new_state_is_valid() { claim State {}.is_valid() and State {}.has_whole_sets() }
 
 pub const database = saved_state.Database<State>.new()
+
+pub const store_options = saved_state.Options {
+  files: attachments.Options { max_bytes_per_owner: system.no_limit, max_files_per_owner: 100_000 },
+}
 
 pub State is saved_state.Stored {
   keeps_files = true
