@@ -7,11 +7,11 @@ import ./scenes/calls { ann, original, reordered, upload }
 
 with scenarios
 
-pub const token = "a-token-that-is-only-for-tests"
+pub fn token_of(name: Str) -> Text { "a-token-that-is-only-for-tests-by-{name}" }
 
-pub fn with_server(scene: fn()) {
-  scenarios.run(main, settings: ["MAINTAINER_TOKENS=ann:{token}"], scene)
-}
+const maintainers_setting = "MAINTAINER_TOKENS=ann:{token_of("ann")},bo:{token_of("bo")}"
+
+pub fn with_server(scene: fn()) { scenarios.run(main, settings: [maintainers_setting], scene) }
 
 // The server as it ships, unless UNREADABLE has some text. Then the disk tables can't be read at
 // any key that contains it.
@@ -41,7 +41,7 @@ fn main_with_bad_reads() -> u8 {
 }
 
 pub fn with_bad_reads(scene: fn()) {
-  scenarios.run(main_with_bad_reads, settings: ["MAINTAINER_TOKENS=ann:{token}"], scene)
+  scenarios.run(main_with_bad_reads, settings: [maintainers_setting], scene)
 }
 
 // The search calls this for several customers, who share the library and so the two files.

@@ -2,12 +2,12 @@
 import server/scenarios { Reply }
 import ../grids { file_of }
 import ../main { with_server }
-import ./calls { add, ann, hash_of }
+import ./calls { add, ann, hash_of, upper }
 
 // Six small files, whose names and sizes the tests of sets spell out. E is a duplicate of C.
 pub table Letter | text: Text {
   a              | file_of("real general", "2 2 2;1 1 1;2 2 2")
-  b              | file_of("real general", "2 2 3;1 1 1;1 2 2;2 2 3")
+  b              | upper
   c              | file_of("real general", "2 2 4;1 1 2;1 2 1;2 1 1;2 2 3")
   d              | file_of("real general", "1 2 1;1 1 5")
   e              | file_of("real general", "2 2 4;1 1 3;1 2 1;2 1 1;2 2 2.0")

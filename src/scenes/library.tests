@@ -1,10 +1,10 @@
 // Listing and deleting files, and the whole library against a plain list of them.
 import json { Json }
 import tasks
-import server/scenarios { power_loss, start, wait }
+import server/scenarios { Reply, power_loss, start, wait }
 import ../grids { file_of, file_text, matrix_of }
 import ../main { with_server }
-import ./calls { add, ann, hash_of, matches_of, upload }
+import ./calls { add, ann, bad_field_in, hash_of, lower, matches_of, upload, upper }
 import ./disk { Damage, copies_of }
 
 with scenarios
@@ -22,6 +22,26 @@ test "files are listed in pages, and a deleted one is gone" {
     expect ann().delete(path).status() == 204
     expect ann().get(path).status() == 404 and ann().get("{path}/file").status() == 404
     expect ann().delete(path).status() == 404
+  })
+}
+
+fn ids_in(page: Reply) -> List<Text> {
+  List.filled_by(page.int_at("matrices.size"), at => page.text_at("matrices.{at}.id"))
+}
+
+test "a page has 50 files in order of id, unless the caller asks for 1 to 200" {
+  with_server(() => {
+    for text in [upper, lower] { _ = add(text) }
+    tall = List.filled_by(51, at => add(file_of("real general", "2 1 1;1 1 {at + 1}"))).sorted()
+    first = ann().get("/matrices?property=tall")
+    second = ann().get("/matrices?property=tall&from={first.text_at("next")}")
+    expect ids_in(first) == tall[..50] and ids_in(second) == tall[50..]
+    expect second.json_at("next") == "null"
+
+    expect ann().get("/matrices?limit=200").int_at("matrices.size") == 53
+    for limit in [0, 201] {
+      expect bad_field_in(ann().get("/matrices?limit={limit}"), "bad_request") == "limit"
+    }
   })
 }
 

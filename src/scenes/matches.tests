@@ -11,7 +11,9 @@ import ../main { with_bad_reads, with_server }
 import ../matrix { Entry, Matrix }
 import ../renumbering
 import ../state { database, store_options }
-import ./calls { add, ann, hash_of, matches_of, original, reordered, rows_swapped, upload }
+import ./calls {
+  add, ann, hash_of, lower, matches_of, original, reordered, rows_swapped, upload, upper,
+}
 import ./disk { bytes_on_disk }
 
 with scenarios
@@ -46,6 +48,17 @@ test "a reordered copy is a duplicate, with its renumbering in each direction" {
     expect matches_of(a).int_at("possible_matches.size") == 0
     expect ann().get("/matrices/{a}/renumberings/{b}").body == `{"rows":[2,1],"columns":[2,3,1]}`
     expect ann().get("/matrices/{b}/renumberings/{a}").body == `{"rows":[2,1],"columns":[3,1,2]}`
+  })
+}
+
+test "a matrix isn't a duplicate of its transpose, or of itself" {
+  with_server(() => {
+    (id, transposed) = (add(upper), add(lower))
+    wait(1m)
+    for other in [id, transposed] {
+      expect matches_of(other).body == `{"duplicates":[],"possible_matches":[]}`
+      expect ann().get("/matrices/{id}/renumberings/{other}").status() == 404
+    }
   })
 }
 

@@ -3,15 +3,12 @@ import random
 import server/scenarios { Reply, anonymous }
 import ../grids { file_text, matrix_of }
 import ../main { with_server }
-import ./calls { add, ann, error_of, lower, upload }
+import ./calls { add, ann, bad_field_in, lower, upload }
 import ./letters { save }
 
 with scenarios
 
-fn unknown_name_in(reply: Reply) -> Text {
-  expect error_of(reply) == "400 unknown_name"
-  reply.text_at("field")
-}
+fn unknown_name_in(reply: Reply) -> Text { bad_field_in(reply, "unknown_name") }
 
 test "a misspelled filter is refused, and changes nothing" {
   with_server(() => {

@@ -2,7 +2,7 @@
 import server/scenarios { Reply }
 import ../grids { file_of }
 import ../main { with_server }
-import ./calls { add, ann, expect_duplicates, lower, upload }
+import ./calls { add, ann, error_of, expect_duplicates, lower, upload }
 
 with scenarios
 
@@ -36,6 +36,17 @@ test "a file that isn't a matrix is refused with the reason, and isn't stored" {
     expect refused.text_at("message") == "line 3: the row or column isn't in the matrix"
     expect upload(file_of("real general", "2000001 1 0")).status() == 413
     expect ann().get("/matrices").int_at("matrices.size") == 0
+  })
+}
+
+test "a bad first line or size line is refused with what was expected" {
+  with_server(() => {
+    dense = upload("%%MatrixMarket matrix array real general\n1 1\n1\n")
+    expect error_of(dense) == "400 invalid_matrix"
+    expect dense.text_at("message")
+      == "line 1 must be like: %%MatrixMarket matrix coordinate real general"
+    expect reason_for_refusing("real symmetric", "1 2 0")
+      == "expected the counts of rows, columns and entries, square unless general"
   })
 }
 

@@ -2,7 +2,7 @@
 import tasks
 import server/scenarios { Reply, power_loss, start, wait }
 import ../main { with_server }
-import ./calls { add, ann, error_of }
+import ./calls { add, ann, bo, error_of }
 import ./letters { Letter, cholesky, request_for, save, select, summary, with_a_to_e }
 
 with scenarios
@@ -65,6 +65,20 @@ test "a set's name has 1 to 64 ASCII letters, digits, hyphens or underscores" {
     }
 
     expect ann().get("/sets").body == `{"sets":["A","a","az-AZ_09","` + "n".repeat(64) + `"]}`
+  })
+}
+
+test "a save is refused for its query, then its name, then its body, and then its include" {
+  with_server(() => {
+    saved = bo().put("/sets/ours", `{"budget_bytes": 0}`)
+    body = `{"include": ["00"], "budget_bytes": 0}`
+    expect error_of(ann().put("/sets/a.b?x=1", body)) == "400 unknown_name"
+    expect error_of(ann().put("/sets/a.b", body)) == "400 bad_request"
+    expect error_of(ann().put("/sets/ours", `{"include": ["00"]}`)) == "400 bad_request"
+
+    unknown = ann().put("/sets/ours", body)
+    expect error_of(unknown) == "422 unknown_file" and unknown.text_at("id") == "00"
+    expect saved.status() == 201 and ann().get("/sets/ours").body == saved.body
   })
 }
 

@@ -12,7 +12,9 @@ import ../main { with_server }
 import ../matrix { Matrix }
 import ../parsed
 import ../state { StoredFile, store_options }
-import ./calls { add, ann, expect_duplicates, hash_of, lower, matches_of, upload }
+import ./calls {
+  add, ann, bad_field_in, expect_duplicates, hash_of, lower, matches_of, upload, upper,
+}
 import ./disk { Damage, copies_of }
 import ./letters { save }
 
@@ -55,6 +57,29 @@ test "a file can be downloaded whatever its name" {
     name = each("..%2F..%2Fa", "a%22%0D%0Ax-evil:%201", "%C3%A9.mtx", "n".repeat(255))
     id = upload(lower, name).text_at("id")
     expect ann().get("/matrices/{id}/file").body == lower
+  })
+}
+
+test "an upload needs a name of 1 to 255 bytes, even if its bytes are stored" {
+  with_server(() => {
+    _ = add(upper)
+    for query in ["", "?name=", "?name=" + "n".repeat(256)] {
+      expect bad_field_in(ann().post("/matrices{query}", upper, :text), "bad_request") == "name"
+    }
+  })
+}
+
+test "a download can be resumed, until its file is uploaded again" {
+  with_server(() => {
+    path = "/matrices/{add(upper)}/file"
+    etag = ann().get(path).header("etag")
+    resuming = ann().with_header("range", "bytes=46-50").with_header("if-range", etag)
+    piece = resuming.get(path)
+    expect piece.status() == 206 and piece.body == "2 2 3"
+
+    expect upload(upper).status() == 200
+    whole = resuming.get(path)
+    expect whole.status() == 200 and whole.body == upper
   })
 }
 
