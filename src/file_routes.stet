@@ -2,7 +2,7 @@
 import error
 import json { Json }
 import server/attachments
-import server/http { Created, Reply, Request, Response, SignedIn }
+import server/http { Request, Response, SignedIn }
 import server/saved_state { Tx }
 import server/verbs { Verbs }
 import ./matches
@@ -54,7 +54,74 @@ fn describe(id: Str, file: StoredFile) -> Description {
   }
 }
 
-fn refusal(invalid: Invalid) -> error.Error {
+data Naming is http.Query { name: FileName }
+
+// `request.compute` can only fail with the server's own errors, so it returns a refusal as a value.
+// That also lets the upload go on, in case these bytes are already stored.
+type Reading = accepted(Examined) | refused(Invalid)
+
+// The same bytes always get the same id, so an upload is safe to send again.
+fn upload(caller: SignedIn<Text>, request: Request, naming: Naming, body: http.Body) -> Response {
+  bytes = body.bytes
+  reading = request.compute(() => Reading.accepted(examine(bytes)) catch why { :refused(why) })
+
+  // An earlier release may have stored a file that's now refused, and that can still be mended. Any
+  // other that's refused never reaches the disk.
+  if reading is :refused(why) and not is_stored(request, bytes) { fail error_for(why) }
+
+  folder = database.upload_folder()
+  attachments.create_many(caller, quota_owner, folder, [bytes], database, (state, tx, saved) => {
+    contents = saved[0]
+    match (state.files.get(contents.sha256), reading) {
+      (some(stored), _) => http.json_of(200, mend(edit state, edit tx, stored, contents))
+      (none, :accepted(examined)) =>
+        http.json_of(201, add(edit state, edit tx, naming.name, contents, examined))
+      (none, :refused(why)) => fail error_for(why)  // It has been deleted since the test above.
+    }
+  })
+}
+
+fn is_stored(request: Request, bytes: [u8]) -> Bool {
+  id = request.compute(() => id_of(bytes))
+  database.read(request, state => state.files.has(id))
+}
+
+fn add(
+  edit state: State,
+  edit tx: Tx,
+  name: FileName,
+  contents: attachments.File,
+  examined: Examined,
+) -> Description {
+  file = StoredFile {
+    name,
+    uploaded_by: tx.user_id,
+    uploaded_at: tx.now,
+    contents,
+    analysis: examined.analysis,
+  }
+
+  state.files.insert(examined.id, file)
+  state.matrices.put(examined.id, examined.parsed)
+  matches.schedule(edit state, edit tx, examined.id)
+  describe(examined.id, file)
+}
+
+// The new copy takes the place of the old one, which may have been damaged. The store then frees
+// the old one.
+fn mend(
+  edit state: State,
+  edit tx: Tx,
+  stored: StoredFile,
+  contents: attachments.File,
+) -> Description {
+  mended = StoredFile { ..stored, contents }
+  tx.allow_when_full()  // It adds no row.
+  state.files.put(contents.sha256, mended)
+  describe(contents.sha256, mended)
+}
+
+fn error_for(invalid: Invalid) -> error.Error {
   reason: error.Sentence = match invalid {
     :too_large => {
       return error.new(
@@ -75,71 +142,6 @@ fn refusal(invalid: Invalid) -> error.Error {
   }
 
   error.bad_request(reason, code: "invalid_matrix")
-}
-
-data Naming is http.Query { name: FileName }
-
-type Reading = accepted(Examined) | refused(Invalid)
-
-// The same bytes always get the same id, so an upload is safe to send again.
-fn upload(caller: SignedIn<Text>, request: Request, naming: Naming, body: http.Body) -> Response {
-  reading = request.compute(() => Reading.accepted(examine(body.bytes)) catch why { :refused(why) })
-  examined = match take reading {
-    :accepted(examined) => examined
-    :refused(why) => return upload_if_stored(caller, request, body.bytes, why)
-  }
-
-  id = examined.id
-  folder = database.upload_folder()
-  attachments.create_many(
-    caller,
-    quota_owner,
-    folder,
-    [body.bytes],
-    database,
-    (state, tx, saved) => {
-      if mend(edit state, edit tx, saved[0]) is some(known) { return http.json_of(200, known) }
-
-      file = StoredFile {
-        name: naming.name,
-        uploaded_by: tx.user_id,
-        uploaded_at: tx.now,
-        contents: saved[0],
-        analysis: examined.analysis,
-      }
-
-      state.files.insert(id, file)
-      state.matrices.put(id, examined.parsed)
-      matches.schedule(edit state, edit tx, id)
-      Created(describe(id, file)).respond()
-    },
-  )
-}
-
-// An earlier release may have stored a file that's now refused, and that can still be mended.
-fn upload_if_stored(
-  caller: SignedIn<Text>,
-  request: Request,
-  bytes: [u8],
-  why: Invalid,
-) -> Response {
-  id = request.compute(() => id_of(bytes))
-  if not database.read(request, state => state.files.has(id)) { fail refusal(why) }
-
-  folder = database.upload_folder()
-  attachments.create_many(caller, quota_owner, folder, [bytes], database, (state, tx, saved) => {
-    http.json_of(200, mend(edit state, edit tx, saved[0]) else fail refusal(why))
-  })
-}
-
-// If these bytes are already stored, the new copy takes the place of the old one, which may have
-// been damaged. The store then frees the old one.
-fn mend(edit state: State, edit tx: Tx, contents: attachments.File) -> Description? {
-  id = contents.sha256
-  mended = StoredFile { ..try state.files.get(id), contents }
-  tx.allow_when_full()  // It adds no row.
-  state.files.put(id, mended)
-  describe(id, mended)
 }
 
 type PageSize = Int where 1 <= it <= 200
@@ -164,8 +166,12 @@ fn list(_: SignedIn<Text>, request: Request, asked: http.Later<Listing>) -> Resp
   })
 }
 
+fn stored_now(request: Request, id: Str) -> StoredFile {
+  database.read(request, state => error.found(state.files.get(id)))
+}
+
 fn show(_: SignedIn<Text>, request: Request, id: Str) -> Description {
-  database.read(request, state => describe(id, error.found(state.files.get(id))))
+  describe(id, stored_now(request, id))
 }
 
 fn download(_: SignedIn<Text>, edit out: http.Stream, request: Request, id: Str) {
@@ -187,10 +193,6 @@ fn download(_: SignedIn<Text>, edit out: http.Stream, request: Request, id: Str)
 
     return
   }
-}
-
-fn stored_now(request: Request, id: Str) -> StoredFile {
-  database.read(request, state => error.found(state.files.get(id)))
 }
 
 fn delete(caller: SignedIn<Text>, request: Request, id: Str) -> Response {
