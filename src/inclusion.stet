@@ -3,7 +3,7 @@ import ./candidate { Candidate, is_drawn_from }
 import ./wanted { Wanted }
 
 // If several apply, the first of these is the one that's given.
-pub type Refusal = unknown_file(Text) | ruled_out(Text) | over_budget
+pub type UnmetInclude = unknown_file(Text) | ruled_out(Text) | over_budget
 
 pub spec fn has_id(files: [Candidate], id: Str) -> Bool {
   any file in files { file.id == id }
@@ -11,7 +11,7 @@ pub spec fn has_id(files: [Candidate], id: Str) -> Bool {
 
 // Nothing is refused without its reason. That the included files are really too large is only
 // tested.
-pub spec fn Refusal.is_fair(self, library: [Candidate], wanted: Wanted) -> Bool {
+pub spec fn UnmetInclude.is_fair(self, library: [Candidate], wanted: Wanted) -> Bool {
   match self {
     :unknown_file(id) => wanted.include.has(id) and not has_id(library, id)
     :ruled_out(id) => wanted.include.has(id)
@@ -29,7 +29,7 @@ pub fn included(library: [Candidate], wanted: Wanted) -> List<Candidate> {
       and every file in result { wanted.include.has(file.id) and not wanted.rules_out(file) }
   }
 
-  claim if fails Refusal(why) { why.is_fair(library, wanted) }
+  claim if fails UnmetInclude(why) { why.is_fair(library, wanted) }
 
   ids = Set.of(wanted.include)
   by_id = Map.of(library.filter(file => ids.has(file.id)), file => (file.id, file))
@@ -39,14 +39,14 @@ pub fn included(library: [Candidate], wanted: Wanted) -> List<Candidate> {
     invariant files.size == done
       and every at, file in files { file.id == in_order[at] and library.has(file) }
 
-    files.push(by_id.get(id) else fail Refusal.unknown_file(id))
+    files.push(by_id.get(id) else fail UnmetInclude.unknown_file(id))
   }
 
   filter = wanted.filter()
   for file in files {
-    if not filter.allows(file) { fail Refusal.ruled_out(file.id) }
+    if not filter.allows(file) { fail UnmetInclude.ruled_out(file.id) }
   }
 
-  if files.sum(file => file.bytes) > wanted.budget_bytes { fail Refusal.over_budget }
+  if files.sum(file => file.bytes) > wanted.budget_bytes { fail UnmetInclude.over_budget }
   files
 }

@@ -2,7 +2,7 @@
 import json { Json }
 import ./candidate { Candidate, comparing_masks, includes, is_drawn_from, mask_of }
 import ./cover
-import ./inclusion { Refusal, has_id }
+import ./inclusion { UnmetInclude, has_id }
 import ./item { Item }
 import ./variety
 import ./wanted { Wanted }
@@ -44,7 +44,7 @@ pub fn select(library: [Candidate], wanted: Wanted) -> Selection {
     every file in library { result.has_considered(file, wanted) }
   }
 
-  claim if fails Refusal(why) { why.is_fair(library, wanted) }
+  claim if fails UnmetInclude(why) { why.is_fair(library, wanted) }
 
   included = inclusion.included(library, wanted)
   pool = pool_for(library, wanted)

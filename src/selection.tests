@@ -204,7 +204,8 @@ fn expect_plain_answer(library: [Candidate], wanted: Wanted) {
   var included = List<Candidate>()
   for id in wanted.include {
     file = library.first_where(other => other.id == id) else {
-      expect select(library, wanted) fails inclusion.Refusal.unknown_file(named) and named == id
+      expect select(library, wanted) fails inclusion.UnmetInclude.unknown_file(named)
+        and named == id
       return
     }
 
@@ -212,7 +213,8 @@ fn expect_plain_answer(library: [Candidate], wanted: Wanted) {
   }
 
   if included.first_where(file => not plainly_allows(wanted, file)) is some(file) {
-    expect select(library, wanted) fails inclusion.Refusal.ruled_out(named) and named == file.id
+    expect select(library, wanted) fails inclusion.UnmetInclude.ruled_out(named)
+      and named == file.id
     return
   }
 
@@ -220,7 +222,7 @@ fn expect_plain_answer(library: [Candidate], wanted: Wanted) {
   others = library.filter(file => plainly_allows(wanted, file) and not included.has(file))
   scores = subsets_of(others).map(subset => shortfall(included + subset, items))
   best = scores.filter(score => score.1 <= budget).min() else {
-    expect select(library, wanted) fails inclusion.Refusal.over_budget
+    expect select(library, wanted) fails inclusion.UnmetInclude.over_budget
     return
   }
 

@@ -2,12 +2,10 @@
 import json { Json }
 import server/http { Request, Response, SignedIn }
 import server/verbs { Verbs }
-import ./candidate { Candidate }
-import ./inclusion { Refusal }
-import ./properties
+import ./inclusion { UnmetInclude }
+import ./library { select_from }
 import ./query
-import ./selection { Selection }
-import ./state { database, State, StoredFile }
+import ./state { database }
 import ./wanted { Wanted }
 
 // There's room for the id of every file in a full library.
@@ -21,7 +19,7 @@ pub fn add_routes(edit router: http.Router<Text>) {
 fn select(_: SignedIn<Text>, request: Request, body: http.Later<Wanted>) -> Response {
   if query.refuse_all_but(request, []) is some(refused) { return refused }
   wanted = body.read()
-  chosen = database.read(request, state => select_from(state, wanted)) catch Refusal(why) {
+  chosen = database.read(request, state => select_from(state, wanted)) catch UnmetInclude(why) {
     return refuse(why)
   }
 
@@ -31,7 +29,7 @@ fn select(_: SignedIn<Text>, request: Request, body: http.Later<Wanted>) -> Resp
 // Like the server's other errors, but with room for an id that the caller wrote.
 data Refused is Json { error: Text, message: Text, id: Text? = none }
 
-pub fn refuse(why: Refusal) -> Response {
+pub fn refuse(why: UnmetInclude) -> Response {
   refused = match why {
     :unknown_file(id) => Refused { error: "unknown_file", message: "{id} isn't stored", id }
     :ruled_out(id) => Refused {
@@ -46,61 +44,4 @@ pub fn refuse(why: Refusal) -> Response {
   }
 
   http.json(422, json.encode(refused))
-}
-
-// These claims are about the stored files and the request itself, so they also cover what
-// `selection.select` is given.
-pub fn select_from(state: State, wanted: Wanted) -> Selection {
-  claim if succeeds {
-    result.answers(wanted) and result.files.all_distinct(file => file.id)
-  }
-
-  claim if succeeds {
-    every file in result.files {
-      state.files.row(file.id) is some(stored) and stands_for(file, stored)
-    }
-  }
-
-  claim if succeeds {
-    every id: Text {
-      if state.files.row(id) is some(stored) {
-        result.has_considered(candidate_for(id, stored), wanted)
-      }
-    }
-  }
-
-  claim if wanted.include.is_empty() { succeeds }
-
-  selection.select(candidates(state), wanted)
-}
-
-fn candidates(state: State) -> List<Candidate> {
-  claim result.all_distinct(file => file.id)
-  claim every file in result {
-    state.files.row(file.id) is some(stored) and stands_for(file, stored)
-  }
-
-  claim every id: Text {
-    if state.files.row(id) is some(stored) { result.has(candidate_for(id, stored)) }
-  }
-
-  state.files.all().map(row => candidate_for(row.key(), row.value()))
-}
-
-pub spec fn stands_for(file: Candidate, stored: StoredFile) -> Bool {
-  file.bytes == stored.contents.blob.size
-    and file.properties == properties.of(stored.analysis)
-    and file.fingerprint == stored.analysis.fingerprint
-}
-
-pub fn candidate_for(id: Str, file: StoredFile) -> Candidate {
-  claim result.id == id and stands_for(result, file)
-
-  Candidate {
-    id,
-    name: file.name,
-    bytes: file.contents.blob.size,
-    properties: properties.of(file.analysis),
-    fingerprint: file.analysis.fingerprint,
-  }
 }

@@ -4,10 +4,11 @@ import json { Json }
 import server/http { Request, Response, SignedIn }
 import server/verbs { Verbs }
 import ./candidate { Candidate }
-import ./inclusion { Refusal }
+import ./inclusion { UnmetInclude }
 import ./item { Item }
+import ./library { select_from }
 import ./query
-import ./selection_routes { refuse, select_from, selecting }
+import ./selection_routes { refuse, selecting }
 import ./sets
 import ./state { database, SetName, State }
 import ./wanted { Wanted }
@@ -58,9 +59,9 @@ fn save(
 
   // A refusal is left to the write, so that a repeated idempotency key gets its first reply.
   proposed =
-    database.read(request, state => some(select_from(state, wanted)) catch Refusal(_) { none })
+    database.read(request, state => some(select_from(state, wanted)) catch UnmetInclude(_) { none })
   database.write(request, caller, (state, tx) => {
-    chosen = sets.up_to_date(state, wanted, proposed) catch Refusal(why) { return refuse(why) }
+    chosen = sets.up_to_date(state, wanted, proposed) catch UnmetInclude(why) { return refuse(why) }
     is_new = not state.sets.has(name)
     sets.save(edit state, tx, name, chosen, written)
     http.json_of(if is_new { 201 } else { 200 }, shown(state, name))

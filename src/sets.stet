@@ -2,8 +2,8 @@
 import error
 import server/saved_state { Tx }
 import ./candidate { Candidate }
+import ./library { candidate_for, select_from }
 import ./selection { Selection }
-import ./selection_routes { candidate_for, select_from }
 import ./state { SavedSet, SetName, State }
 import ./wanted { Wanted }
 
