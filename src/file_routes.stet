@@ -151,11 +151,7 @@ data Page { matrices: List<Description>, next: Text? }
 Page is Json { writes_null = true }
 
 fn list(_: SignedIn<Text>, request: Request, asked: http.Later<Listing>) -> Response {
-  if query.refuse_all_but(request, ["property", "from", "limit"]) is some(refused) {
-    return refused
-  }
-
-  listing = asked.read()
+  listing = query.read(request, asked)
   database.read(request, state => {
     page = state.files.all().page(listing.from, listing.limit, (id, file) => {
       has_all = listing.property.all(property => property.holds_for(file.analysis))

@@ -27,6 +27,7 @@ import server/config
 import server/http
 import server/saved_state
 import server/saved_state_disk
+import ./errors
 import ./file_routes
 import ./match_routes
 import ./matches
@@ -64,7 +65,7 @@ fn main() {
         port,
         http_config,
         request => auth.by_token(request.bearer(), maintainers),
-        http.coded_errors,
+        errors.respond,
         add_routes,
         store: database.upkeep(),
       )

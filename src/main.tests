@@ -28,7 +28,7 @@ fn main_with_bad_reads() -> u8 {
         scenarios.port,
         http.Config {},
         request => auth.by_token(request.bearer(), maintainers),
-        http.coded_errors,
+        errors.respond,
         add_routes,
         store: database.upkeep(),
       )

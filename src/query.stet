@@ -1,16 +1,21 @@
 // The server library ignores a query's unknown names, so a misspelled filter would filter nothing.
-import json { Json }
+// A route calls one of these before it reads its other inputs, so that this fault comes first.
+import format
 import url
-import server/http { Request, Response }
+import server/http { Request }
+import ./errors
 
-// Like the server's other errors, but with the name as it was sent, however odd or long it is.
-data UnknownName is Json { error: Text, message: Text, field: Text }
+// Reads a query that may have only the names of T's fields.
+pub fn read<T: http.Query + http.Input>(request: Request, asked: http.Later<T>) -> T {
+  check_names(request, format.names_of<T, http.InQuery>() catch _ { panic("T is a query") })
+  asked.read()
+}
 
-// The reply to a query that has any other names. Ask before reading the request's other inputs, so
-// that this is the fault that's reported.
-pub fn refuse_all_but(request: Request, names: [Str]) -> Response? {
-  sent = url.parse_query(try request.target().cut('?').1)
-  field = (try sent.first_where(parameter => not names.has(parameter.name))).name
-  message = "{field}: isn't a known parameter"
-  http.json(400, json.encode(UnknownName { error: "unknown_name", message, field }))
+pub fn check_empty(request: Request) { check_names(request, []) }
+
+fn check_names(request: Request, known: [Str]) {
+  sent = url.parse_query(request.target().cut('?').1 else return)
+  if sent.first_where(parameter => not known.has(parameter.name)) is some(unknown) {
+    fail errors.unknown_parameter(unknown.name)
+  }
 }

@@ -1,10 +1,11 @@
 // The route that selects a test set.
-import json { Json }
-import server/http { Request, Response, SignedIn }
+import server/http { Request, SignedIn }
 import server/verbs { Verbs }
+import ./errors
 import ./inclusion { UnmetInclude }
 import ./library { select_from }
 import ./query
+import ./selection { Selection }
 import ./state { database }
 import ./wanted { Wanted }
 
@@ -16,32 +17,10 @@ pub fn add_routes(edit router: http.Router<Text>) {
   router.with(selecting, group => group.read("POST /selections", select))
 }
 
-fn select(_: SignedIn<Text>, request: Request, body: http.Later<Wanted>) -> Response {
-  if query.refuse_all_but(request, []) is some(refused) { return refused }
+fn select(_: SignedIn<Text>, request: Request, body: http.Later<Wanted>) -> Selection {
+  query.check_empty(request)
   wanted = body.read()
-  chosen = database.read(request, state => select_from(state, wanted)) catch UnmetInclude(why) {
-    return refuse(why)
+  database.read(request, state => select_from(state, wanted)) catch UnmetInclude(why) {
+    fail errors.unmet_include(why)
   }
-
-  http.json_of(200, chosen)
-}
-
-// Like the server's other errors, but with room for an id that the caller wrote.
-data Refused is Json { error: Text, message: Text, id: Text? = none }
-
-pub fn refuse(why: UnmetInclude) -> Response {
-  refused = match why {
-    :unknown_file(id) => Refused { error: "unknown_file", message: "{id} isn't stored", id }
-    :ruled_out(id) => Refused {
-      error: "ruled_out",
-      message: "{id} is included, but also ruled out",
-      id,
-    }
-    :over_budget => Refused {
-      error: "over_budget",
-      message: "the included files exceed the budget",
-    }
-  }
-
-  http.json(422, json.encode(refused))
 }

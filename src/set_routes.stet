@@ -4,11 +4,12 @@ import json { Json }
 import server/http { Request, Response, SignedIn }
 import server/verbs { Verbs }
 import ./candidate { Candidate }
+import ./errors
 import ./inclusion { UnmetInclude }
 import ./item { Item }
 import ./library { select_from }
 import ./query
-import ./selection_routes { refuse, selecting }
+import ./selection_routes { selecting }
 import ./sets
 import ./state { database, SetName, State }
 import ./wanted { Wanted }
@@ -52,7 +53,7 @@ fn save(
   body: http.Later<Wanted>,
   as_written: http.Later<json.Doc>,
 ) -> Response {
-  if query.refuse_all_but(request, []) is some(refused) { return refused }
+  query.check_empty(request)
   name = SetName.of(path.text)
     else fail error.bad_request("a name has 1 to 64 ASCII letters, digits, hyphens or underscores")
   (wanted, written) = (body.read(), as_written.read().json())
@@ -61,7 +62,10 @@ fn save(
   proposed =
     database.read(request, state => some(select_from(state, wanted)) catch UnmetInclude(_) { none })
   database.write(request, caller, (state, tx) => {
-    chosen = sets.up_to_date(state, wanted, proposed) catch UnmetInclude(why) { return refuse(why) }
+    chosen = sets.up_to_date(state, wanted, proposed) catch UnmetInclude(why) {
+      fail errors.unmet_include(why)
+    }
+
     is_new = not state.sets.has(name)
     sets.save(edit state, tx, name, chosen, written)
     http.json_of(if is_new { 201 } else { 200 }, shown(state, name))
@@ -86,13 +90,12 @@ Listing is http.Query { null_is_none = false }
 
 data Names is Json { sets: List<Text> }
 
-fn list(_: SignedIn<Text>, request: Request, asked: http.Later<Listing>) -> Response {
-  if query.refuse_all_but(request, ["file"]) is some(refused) { return refused }
-  listing = asked.read()
+fn list(_: SignedIn<Text>, request: Request, asked: http.Later<Listing>) -> Names {
+  listing = query.read(request, asked)
   names = database.read(request, state => {
     id = listing.file else return state.sets.all().keys()
     state.sets.all_with_key(it => it.file, id).keys()
   })
 
-  http.json_of(200, Names { sets: names })
+  Names { sets: names }
 }

@@ -19,6 +19,8 @@ test "a misspelled filter is refused, and changes nothing" {
     expect unknown_name_in(ann().get("/matrices?limit=5&properties=tall")) == "properties"
     expect anonymous().get("/matrices?limit=5&properties=tall").status() == 401
     expect unknown_name_in(ann().get("/sets?id=00")) == "id"
+    expect ann().get("/sets?id=00").body
+      == `{"error":"unknown_name","message":"id: isn't a known parameter","field":"id"}`
     expect unknown_name_in(ann().post("/selections?forbid=real", body)) == "forbid"
     expect unknown_name_in(ann().put("/sets/other?forbid=real", body)) == "forbid"
     expect ann().get("/sets").body == `{"sets":["kept"]}`

@@ -105,7 +105,9 @@ test "included files come first, and count as chosen" {
     twice = `"include": [E, C, E], "properties": ["symmetric", "wide"]`
     expect summary(select(twice, 212)) == "ECD 212 []"
     expect summary(select(twice, 211)) == `EC 154 ["wide"]`
-    expect error_of(select(twice, 153)) == "422 over_budget"
+    over = select(twice, 153)
+    expect over.status() == 422
+    expect over.body == `{"error":"over_budget","message":"the included files exceed the budget"}`
     expect summary(select(`"include": [E], "properties": ["symmetric", "wide"]`, 1000))
       == "EDA 200 []"
   })
