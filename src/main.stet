@@ -16,7 +16,7 @@
 // - A set goes over its budget, hides an item that it lacks, leaves out an included file or has one
 //   that's ruled out. `select_from` is proved not to.
 // - A saved set loses a file, or changes with the library. Every change is proved to keep
-//   `State.has_whole_sets`, and to leave the sets alone if it adds or removes a file.
+//   `State.has_whole_sets`, and to leave the sets alone if it adds, mends or removes a file.
 // - A stranger reads the library. `add_routes` is proved to add no public route but /healthz.
 
 import cores

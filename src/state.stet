@@ -140,73 +140,105 @@ pub State is saved_state.Stored {
   keeps_files = true
   keeps_jobs = true
 
+  // Every rule is tested on every change, and a change that breaks one saves nothing. One that uses
+  // `keeps_rule` is also proved, so no route or job can break it. One that uses `guard_rule` says
+  // why it doesn't.
   fn rules(before: State, after: State, edit tx: Tx) {
-    // A new table won't compile until it's listed here.
-    State { files, matrices, verdicts, renumberings, discards, sets } = after
+    // A new table won't compile until it's listed here, so consider what rules it needs.
+    State { files: _, matrices: _, verdicts: _, renumberings: _, discards: _, sets: _ } = after
 
-    are_intact = files.all_changes(before.files, (id, old_file, new_file) => {
-      file = new_file else return true
-      file.contents.sha256 == id and (old_file else file).is_same_file(file)
-    })
+    // A proof doesn't know the hash and size that the store gives an upload's copy.
+    tx.guard_rule(
+      "a file is stored under its hash, and only its copy is ever replaced",
+      are_files_intact(before, after),
+    )
 
-    tx.guard_rule("a file is stored under its hash, and only its copy is ever replaced", are_intact)
-
-    are_together = files.all_changes(before.files, (id, old_file, file) => {
-      is_mended = old_file is not none and file is not none
-      is_mended or matrices.has(id) == (file is not none)
-    })
-      and matrices.all_changes(before.matrices, (id, _, row) => {
-        if row is some(parsed) { files.has(id) and parsed.file_id == id } else { not files.has(id) }
-      })
-
-    kept_together =
-      tx.keeps_rule("each file has its own matrix, and no other is kept", are_together)
+    kept_together = tx.keeps_rule(
+      "each file has its own matrix, and no other is kept",
+      are_matrices_with_files(before, after),
+    )
     proved require kept_together
 
-    // Each may be 16 MB, and is read to be removed, while every other writer waits.
+    // Each may be 16 MB, and is read to be removed, while every other writer waits. This limits a
+    // change's cost, and no answer depends on it, so a guard is enough.
     tx.guard_rule(
       "a change adds or removes at most one renumbering",
-      (renumberings.size() - before.renumberings.size()).abs() <= 1,
+      (after.renumberings.size() - before.renumberings.size()).abs() <= 1,
     )
 
-    have_evidence = verdicts.all_changes(before.verdicts, (pair, old_verdict, verdict) => {
-      if verdict != :verified { return old_verdict != :verified or discards.has(pair) }
-      renumberings.read(pair, evidence => evidence.pair == pair) else false
-    })
-
+    // A job compares a pair before its change begins, so a proof doesn't know which pair that was.
     tx.guard_rule(
       "duplicates have a renumbering that was checked on them, until it's discarded",
-      have_evidence,
+      duplicates_have_evidence(before, after),
     )
 
-    follow_verdicts = renumberings.all_changes(before.renumberings, (pair, _, row) => {
-      before.verdicts.get(pair) != :verified
-        and (verdicts.get(pair) == :verified) == (row is not none)
-    })
-
+    // `keeps_rule` would have to prove this from any rows at all, and it only holds from valid
+    // ones. So it's guarded here, and proved below for a library that was valid.
+    follow_verdicts = renumberings_follow_verdicts(before, after)
     tx.guard_rule("a renumbering comes with its verdict, and goes only after it", follow_verdicts)
 
-    are_stored = sets.all_changes(before.sets, (_, _, row) => {
-      set = row else return true
-      set.files.all(id => files.has(id))
-    })
-      and files.all_changes(
-        before.files,
-        (id, _, file) => file is not none or not after.is_in_a_set(id),
-      )
-
-    kept_stored = tx.keeps_rule("a saved set's files are all stored", are_stored)
+    kept_stored =
+      tx.keeps_rule("a saved set's files are all stored", are_files_of_sets_stored(before, after))
     proved require kept_stored
 
-    are_apart = files.all_changes(before.files, (_, _, _) => false)
-      or sets.all_changes(before.sets, (_, _, _) => false)
-
-    kept_apart = tx.keeps_rule("adding or removing a file leaves every set as it was", are_apart)
+    kept_apart = tx.keeps_rule(
+      "adding, mending or removing a file leaves every set as it was",
+      spares_files_or_sets(before, after),
+    )
     proved require kept_apart
 
+    // These are proved, and never run. Only the tests that break a rule on purpose skip them.
     if not tx.skips_proof {
       proved require if before.is_valid() { after.is_valid() and follow_verdicts }
       proved require if before.has_whole_sets() { after.has_whole_sets() }
     }
   }
+}
+
+fn are_files_intact(before: State, after: State) -> Bool {
+  after.files.all_changes(before.files, (id, old_file, new_file) => {
+    file = new_file else return true
+    file.contents.sha256 == id and (old_file else file).is_same_file(file)
+  })
+}
+
+fn are_matrices_with_files(before: State, after: State) -> Bool {
+  State { files, matrices, .. } = after
+  files.all_changes(before.files, (id, old_file, file) => {
+    is_mended = old_file is not none and file is not none
+    is_mended or matrices.has(id) == (file is not none)
+  })
+    and matrices.all_changes(before.matrices, (id, _, row) => {
+      if row is some(parsed) { files.has(id) and parsed.file_id == id } else { not files.has(id) }
+    })
+}
+
+fn duplicates_have_evidence(before: State, after: State) -> Bool {
+  after.verdicts.all_changes(before.verdicts, (pair, old_verdict, verdict) => {
+    if verdict != :verified { return old_verdict != :verified or after.discards.has(pair) }
+    after.renumberings.read(pair, evidence => evidence.pair == pair) else false
+  })
+}
+
+fn renumberings_follow_verdicts(before: State, after: State) -> Bool {
+  after.renumberings.all_changes(before.renumberings, (pair, _, row) => {
+    before.verdicts.get(pair) != :verified
+      and (after.verdicts.get(pair) == :verified) == (row is not none)
+  })
+}
+
+fn are_files_of_sets_stored(before: State, after: State) -> Bool {
+  after.sets.all_changes(before.sets, (_, _, row) => {
+    set = row else return true
+    set.files.all(id => after.files.has(id))
+  })
+    and after.files.all_changes(before.files, (id, _, file) => {
+      file is not none or not after.is_in_a_set(id)
+    })
+}
+
+// A change may edit the files or the sets, but not both.
+fn spares_files_or_sets(before: State, after: State) -> Bool {
+  after.files.all_changes(before.files, (_, _, _) => false)
+    or after.sets.all_changes(before.sets, (_, _, _) => false)
 }
