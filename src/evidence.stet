@@ -53,7 +53,7 @@ pub fn Operands.load(state: State, pair: Pair) -> Operands? {
   Operands { pair, from: from.matrix, to: to.matrix }
 }
 
-pub type Finding = found(Evidence) | exhausted | gave_up
+pub type Finding = found(Evidence) | none_found | gave_up
 
 pub fn Operands.compare(self, spare_steps: Size = search.usual_spare_steps) -> Finding {
   claim if result is :found(Evidence { pair, rows, columns }) {
@@ -63,7 +63,7 @@ pub fn Operands.compare(self, spare_steps: Size = search.usual_spare_steps) -> F
   match search.find_renumbering(@from, @to, spare_steps) {
     :found(checked) =>
       :found(Evidence { pair: @pair, rows: pack(checked.rows), columns: pack(checked.columns) })
-    :exhausted => :exhausted
+    :none_found => :none_found
     :gave_up => :gave_up
   }
 }

@@ -148,7 +148,7 @@ fn save(edit state: State, edit _tx: Tx, compared: Comparison, result: Finding?)
       state.renumberings.put(pair, checked)
       state.verdicts.put(pair, :verified)
     }
-    :exhausted => state.verdicts.put(pair, :none_found)
+    :none_found => state.verdicts.put(pair, :none_found)
     :gave_up => state.verdicts.put(pair, :gave_up)
   }
 }

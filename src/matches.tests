@@ -14,7 +14,7 @@ test "a search that gave up is recorded as that" {
 test "a search that ends after one of its files was deleted saves nothing" {
   var state = State {}, tx = saved_state.fake_tx("ann", Moment.epoch())
   add(edit state, each("a", "b"))
-  save(edit state, edit tx, Comparison { from: "a", to: "b" }, :exhausted)
+  save(edit state, edit tx, Comparison { from: "a", to: "b" }, :none_found)
   expect state.verdicts.size() == 0
 }
 

@@ -8,7 +8,8 @@ import ./matrix { Matrix }
 import ./neighbors { Node }
 import ./renumbering { Renumbering }
 
-pub type Outcome = found(Renumbering) | exhausted | gave_up
+// `none_found` means that every guess was tried, and `gave_up` that the steps ran out first.
+pub type Outcome = found(Renumbering) | none_found | gave_up
 
 // The work that wrong guesses may take, which is a few seconds' worth. It's counted in steps and
 // not in time, so that a busy machine gives the same answer.
@@ -21,7 +22,7 @@ pub fn find_renumbering(
 ) -> Outcome {
   claim if result is :found(found) { renumbering.renumbers(from, to, found.rows, found.columns) }
 
-  if from.rows != to.rows or from.columns != to.columns { return :exhausted }
+  if from.rows != to.rows or from.columns != to.columns { return :none_found }
 
   guide = Guide(from)
   var search = Search { coloring: Coloring(to) }
@@ -34,7 +35,7 @@ pub fn find_renumbering(
       search.own_steps += guide.order.size + from.entries.size
     }
 
-    if not search.try_next_node() { return :exhausted }
+    if not search.try_next_node() { return :none_found }
     if search.coloring.steps + search.own_steps > guide.steps + spare_steps { return :gave_up }
   }
 }

@@ -42,9 +42,9 @@ test "a guess that only goes wrong later is taken back" {
 }
 
 test "matrices that only look alike have no renumbering" {
-  expect find_renumbering(rings([6]), rings([3, 3])) is :exhausted
-  expect find_renumbering(ones_at(16, torus(rook)), ones_at(16, torus(shrikhande))) is :exhausted
-  expect find_renumbering(matrix_of("1 2"), matrix_of("1; 2")) is :exhausted
+  expect find_renumbering(rings([6]), rings([3, 3])) is :none_found
+  expect find_renumbering(ones_at(16, torus(rook)), ones_at(16, torus(shrikhande))) is :none_found
+  expect find_renumbering(matrix_of("1 2"), matrix_of("1; 2")) is :none_found
 }
 
 test "a search that would take too long gives up" {
