@@ -1,4 +1,6 @@
 // Selects a test set within a download budget.
+part proofs/selection
+
 import json { Json }
 import ./candidate { Candidate, comparing_masks, includes, is_drawn_from, mask_of }
 import ./cover
@@ -48,20 +50,8 @@ pub fn select(library: [Candidate], wanted: Wanted) -> Selection {
 
   included = inclusion.included(library, wanted)
   pool = pool_for(library, wanted)
-  to_cover = left_to_cover(included, wanted)
-  covering = cover.choose(pool, to_cover, wanted.budget_bytes - size_of(included))
-  spec chosen_first = included
-  spec chosen_next = covering
-  chosen = included + covering
-  prove is_drawn_from(chosen, library)
-  files = chosen + variety.extras(pool, chosen, wanted.budget_bytes - size_of(chosen))
-
-  prove is_drawn_from(files, library)
-  prove every file in files { not wanted.rules_out(file) }
-  prove every id in wanted.include { has_id(files, id) }
-  prove every file in chosen_first { files.has(file) }
-  prove every file in chosen_next { files.has(file) }
-
+  chosen = with_cover(included, pool, wanted)
+  files = with_variety(chosen, pool, wanted)
   selected = Selection {
     total_bytes: size_of(files),
     uncovered: missed_by(files, wanted.items()),
@@ -69,51 +59,64 @@ pub fn select(library: [Candidate], wanted: Wanted) -> Selection {
   }
 
   proof names_what_it_misses(selected, wanted.items(), wanted.requested())
-
-  // An uncovered item was either offered to the cover, which found no room for it, or is required.
-  // Then the set is empty, so variety found no room for any file.
-  prove every item in selected.uncovered {
-    every file in pool {
-      file.bytes > wanted.budget_bytes - selected.total_bytes or not item.is_covered_by(file)
-    }
-  } by {
-    spec mask = item.mask()
-    if to_cover.has(mask) {
-      prove every other in chosen_next { not other.has_all(mask) }
-      prove selected.total_bytes
-        >= chosen_first.sum(other => other.bytes) + chosen_next.sum(other => other.bytes)
-    } else {
-      prove every other in chosen_first { not item.is_covered_by(other) }
-      prove every other in selected.files { item.is_covered_by(other) }
-      prove not variety.has_match(selected.files, file)
-    }
-  }
-
-  // The pool lacks only files that are included, ruled out or not asked for.
-  prove if library.all_distinct(file => file.id) {
-    every file in library {
-      if wanted.include.has(file.id) { selected.files.has(file) }
-    }
-  }
-
-  prove every item in selected.uncovered {
-    every file in library {
-      if item.is_covered_by(file) { wanted.asks_for(file) and not selected.files.has(file) }
-    }
-  }
-
+  proof has_no_room_to_cover_more(selected, wanted, pool)
+  proof considers_the_library(selected, library, wanted, pool)
   selected
 }
 
-proof fn names_what_it_misses(selected: Selection, items: [Item], requested: [Item]) {
-  require every item in requested {
-    any kept in items { kept.is_same_as(item) }
-  }
+// `files` has the earlier ones and some of the pool's, each once, and is within the budget.
+spec fn adds_to(files: [Candidate], earlier: [Candidate], pool: [Candidate], budget: Int) -> Bool {
+  files.all_distinct(file => file)
+    and (every file in earlier { files.has(file) })
+    and (every file in files { earlier.has(file) or pool.has(file) })
+    and earlier.sum(file => file.bytes) <= files.sum(file => file.bytes) <= budget
+}
 
-  require every item in items { selected.covers(item) or selected.uncovered.has(item) }
-  claim every item in requested {
-    selected.covers(item) or any named in selected.uncovered { named.is_same_as(item) }
+// Each item is covered, or would be by any allowed file, or has no file in the pool that would fit.
+spec fn is_covered_as_far_as_fits(files: [Candidate], pool: [Candidate], wanted: Wanted) -> Bool {
+  every item in wanted.items() {
+    (any file in files { item.is_covered_by(file) })
+      or (every file: Candidate { wanted.rules_out(file) or item.is_covered_by(file) })
+      or every file in pool {
+        if item.is_covered_by(file) {
+          file.bytes > wanted.budget_bytes - files.sum(chosen => chosen.bytes)
+        }
+      }
   }
+}
+
+// A file of the pool is left out only if it doesn't fit, or the set has one like it.
+spec fn is_full(files: [Candidate], pool: [Candidate], budget: Int) -> Bool {
+  every file in pool {
+    file.bytes > budget - files.sum(chosen => chosen.bytes) or variety.has_match(files, file)
+  }
+}
+
+fn with_cover(
+  take included: List<Candidate>,
+  pool: [Candidate],
+  wanted: Wanted,
+) -> List<Candidate> {
+  proved require included.all_distinct(file => file), every file in included { not pool.has(file) }
+  claim adds_to(result, old included, pool, wanted.budget_bytes)
+  claim is_covered_as_far_as_fits(result, pool, wanted)
+
+  to_cover = left_to_cover(included, wanted)
+  covering = cover.choose(pool, to_cover, wanted.budget_bytes - size_of(included))
+  included + covering
+}
+
+fn with_variety(
+  take chosen: List<Candidate>,
+  pool: [Candidate],
+  wanted: Wanted,
+) -> List<Candidate> {
+  proved require chosen.all_distinct(file => file)
+  claim adds_to(result, old chosen, pool, wanted.budget_bytes)
+  claim is_full(result, pool, wanted.budget_bytes)
+
+  extras = variety.extras(pool, chosen, wanted.budget_bytes - size_of(chosen))
+  chosen + extras
 }
 
 fn size_of(files: [Candidate]) -> Int { files.sum(file => file.bytes) }
