@@ -8,103 +8,103 @@ import ./candidate { Candidate, includes, is_drawn_from, mask_of }
 // to 12 of them. With more, only the most promising plans are kept.
 const max_plans = 1 << 12
 
-// `covered` has a bit for each position in the list of wanted items.
+// `covered` has a bit for each position in the list of items.
 type Plan { files: List<Candidate> = [], covered: u32 = 0, bytes: Size = 0 }
   claim @bytes == @files.sum(file => file.bytes)
 
 // Lower is better.
 fn Plan.rank(self) -> (Int, Int) { (-@covered.count_ones(), @bytes) }
 
-// The wanted items that a file covers.
-fn offer(file: Candidate, wanted: [u32]) -> u32 {
-  require wanted.size <= 32
-  claim every at, item in wanted { has_position(result, at) == file.has_all(item) }
+// The items that a file covers, with a bit for each position in their list.
+fn offer(file: Candidate, items: [u32]) -> u32 {
+  require items.size <= 32
+  claim every at, item in items { has_position(result, at) == file.has_all(item) }
 
   mask = mask_of(file.properties)
   var offered: u32 = 0
-  for at, item in wanted {
+  for at, item in items {
     if includes(mask, item) { offered |= u32(1) << at }
   }
 
   offered
 }
 
-pub fn choose(library: [Candidate], wanted: [u32], budget: Size) -> List<Candidate> {
-  require wanted.size <= 32
+pub fn choose(library: [Candidate], items: [u32], budget: Size) -> List<Candidate> {
+  require items.size <= 32
   claim result.sum(file => file.bytes) <= budget
   claim is_drawn_from(result, library)
 
   // However many items are wanted, one is missed only if no file that covers it would still fit.
-  claim every item in wanted {
+  claim every item in items {
     (any file in result { file.has_all(item) }) or every file in library {
       if file.has_all(item) { file.bytes > budget - result.sum(chosen => chosen.bytes) }
     }
   }
 
   var plans: List<Plan> = [Plan {}]
-  tried = worth_trying(library, wanted)
+  tried = worth_trying(library, items)
   for at, file in tried {
     // Every plan is one that could be returned, and there's one at most for each combination.
     invariant every plan in plans { plan.bytes <= budget }
     invariant plans.all_distinct(plan => plan.covered)
     invariant every plan in plans { is_drawn_from(plan.files, tried[..at]) }
-    invariant every plan in plans { really_covers(plan, wanted) }
+    invariant every plan in plans { really_covers(plan, items) }
 
     // This is why the best plan ends up with no room for a file that would cover more.
     invariant every earlier in tried[..at] {
-      has_tried(plans, offer(earlier, wanted), earlier.bytes, budget)
+      has_tried(plans, offer(earlier, items), earlier.bytes, budget)
     }
 
     spec before = plans
-    add_plans_with(edit plans, file, offer(file, wanted), budget)
+    add_plans_with(edit plans, file, offer(file, items), budget)
     spec extended = plans
     keep_most_promising(edit plans)
     prove every earlier in tried[..at + 1] {
-      has_tried(plans, offer(earlier, wanted), earlier.bytes, budget)
+      has_tried(plans, offer(earlier, items), earlier.bytes, budget)
     } by {
       extending_keeps_tries(
         before,
         extended,
-        offer(file, wanted),
+        offer(file, items),
         file.bytes,
-        offer(earlier, wanted),
+        offer(earlier, items),
         earlier.bytes,
         budget,
       )
-      dropping_keeps_tries(extended, plans, offer(earlier, wanted), earlier.bytes, budget)
+      dropping_keeps_tries(extended, plans, offer(earlier, items), earlier.bytes, budget)
     }
   }
 
   best = plans.min_by(plan => plan.rank()) else panic("the best plan is never dropped")
   prove every file in tried {
-    file.bytes > budget - best.bytes or includes(best.covered, offer(file, wanted))
+    file.bytes > budget - best.bytes or includes(best.covered, offer(file, items))
   } by {
-    best_has_no_room(plans, best, offer(file, wanted), file.bytes, budget)
+    best_has_no_room(plans, best, offer(file, items), file.bytes, budget)
   }
 
   prove every file in library {
-    file.bytes > budget - best.bytes or includes(best.covered, offer(file, wanted))
+    file.bytes > budget - best.bytes or includes(best.covered, offer(file, items))
   }
 
   best.files
 }
 
 // Smallest first, and without any file that offers no more than a smaller one does.
-fn worth_trying(library: [Candidate], wanted: [u32]) -> List<Candidate> {
+fn worth_trying(library: [Candidate], items: [u32]) -> List<Candidate> {
   claim is_drawn_from(result, library)
-  claim every file in library { has_stand_in(result, file, wanted) }
+  claim every file in library { has_stand_in(result, file, items) }
 
   var kept = List<Candidate>(), offers: List<u32> = [0]
   by_size = library.sorted_by(file => file.bytes)
   for at, file in by_size {
-    invariant every earlier in kept { offers.has(offer(earlier, wanted)) }
+    invariant every earlier in kept { offers.has(offer(earlier, items)) }
     invariant every listed in offers {
-      listed == 0 or any earlier in kept { offer(earlier, wanted) == listed }
+      listed == 0 or any earlier in kept { offer(earlier, items) == listed }
     }
 
-    invariant every earlier in by_size[..at] { has_stand_in(kept, earlier, wanted) }
+    invariant every earlier in by_size[..at] { has_stand_in(kept, earlier, items) }
 
-    offered = offer(file, wanted)
+    offered = offer(file, items)
     prove every earlier in kept { earlier.bytes <= file.bytes }
     prove includes(offered, offered)
     if offers.any(earlier => includes(earlier, offered)) { continue }

@@ -5,8 +5,8 @@ part of cover
 spec fn has_position(covered: u32, at: Int) -> Bool { 0 <= at < 32 and ((covered >> at) & 1) == 1 }
 
 // Each item that the plan counts as covered is covered by one of its files.
-spec fn really_covers(plan: Plan, wanted: [u32]) -> Bool {
-  every at, item in wanted {
+spec fn really_covers(plan: Plan, items: [u32]) -> Bool {
+  every at, item in items {
     if has_position(plan.covered, at) {
       any file in plan.files { file.has_all(item) }
     }
@@ -14,9 +14,9 @@ spec fn really_covers(plan: Plan, wanted: [u32]) -> Bool {
 }
 
 // The file offers nothing, or one of `kept` offers as much in no more bytes.
-spec fn has_stand_in(kept: [Candidate], file: Candidate, wanted: [u32]) -> Bool {
-  offer(file, wanted) == 0 or any other in kept {
-    other.bytes <= file.bytes and includes(offer(other, wanted), offer(file, wanted))
+spec fn has_stand_in(kept: [Candidate], file: Candidate, items: [u32]) -> Bool {
+  offer(file, items) == 0 or any other in kept {
+    other.bytes <= file.bytes and includes(offer(other, items), offer(file, items))
   }
 }
 
