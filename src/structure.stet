@@ -52,11 +52,11 @@ spec fn is_mirrored_by(subject: Matrix, agree: fn(Value, Value) -> Bool) -> Bool
   }
 }
 
-spec fn has_zero_diagonal(subject: Matrix) -> Bool {
+spec fn has_only_zeros_on_diagonal(subject: Matrix) -> Bool {
   every entry in subject.entries { entry.row != entry.column }
 }
 
-spec fn has_real_diagonal(subject: Matrix) -> Bool {
+spec fn has_only_reals_on_diagonal(subject: Matrix) -> Bool {
   every entry in subject.entries {
     if entry.row == entry.column { entry.value.imaginary_bits == 0 }
   }
@@ -66,18 +66,15 @@ fn symmetry(subject: Matrix) -> Symmetry {
   claim result.structural == is_mirrored_by(subject, (_, _) => true)
   claim result.symmetric == is_mirrored_by(subject, (a, b) => b == a)
   claim result.skew_symmetric
-    == (is_mirrored_by(subject, (a, b) => b == a.negated()) and has_zero_diagonal(subject))
+    == (is_mirrored_by(subject, (a, b) => b == a.negated()) and has_only_zeros_on_diagonal(subject))
   claim result.hermitian
-    == (is_mirrored_by(subject, (a, b) => b == a.conjugate()) and has_real_diagonal(subject))
+    == (is_mirrored_by(subject, (a, b) => b == a.conjugate())
+      and has_only_reals_on_diagonal(subject))
 
+  // In a structurally symmetric matrix, each entry lines up with the one that's opposite it.
   var mirrored =
     subject.entries.map(entry => Entry { ..entry, row: entry.column, column: entry.row })
   mirrored.sort_by_int(entry => entry.position())
-
-  proof sorting_pairs_opposites(subject, mirrored, (_, _) => true)
-  proof sorting_pairs_opposites(subject, mirrored, (a, b) => b == a)
-  proof sorting_pairs_opposites(subject, mirrored, (a, b) => b == a.negated())
-  proof sorting_pairs_opposites(subject, mirrored, (a, b) => b == a.conjugate())
 
   var structural = subject.rows == subject.columns
   var symmetric = true, skew_symmetric = true, hermitian = true
@@ -86,28 +83,37 @@ fn symmetry(subject: Matrix) -> Symmetry {
       == (subject.rows == subject.columns
         and every i in 0..at { mirrored[i].position() == subject.entries[i].position() })
     invariant symmetric == every i in 0..at { mirrored[i].value == subject.entries[i].value }
-    invariant skew_symmetric
-      == every i in 0..at { mirrored[i].value == subject.entries[i].value.negated() }
-    invariant hermitian
-      == every i in 0..at { mirrored[i].value == subject.entries[i].value.conjugate() }
+    invariant skew_symmetric == every i in 0..at { is_skew_pair(subject.entries[i], mirrored[i]) }
+    invariant hermitian == every i in 0..at { is_hermitian_pair(subject.entries[i], mirrored[i]) }
 
     image = mirrored[at]
     if image.position() != entry.position() { structural = false }
     if image.value != entry.value { symmetric = false }
-    if image.value != entry.value.negated() { skew_symmetric = false }
-    if image.value != entry.value.conjugate() { hermitian = false }
+    if not is_skew_pair(entry, image) { skew_symmetric = false }
+    if not is_hermitian_pair(entry, image) { hermitian = false }
   }
 
-  // A NaN equals its own negation here, so the loop lets one pass on the diagonal.
-  is_zero_on_diagonal = subject.entries.all(entry => entry.row != entry.column)
-  is_real_on_diagonal =
-    subject.entries.all(entry => entry.row != entry.column or entry.value.is_real())
+  proof sorting_pairs_opposites(subject, mirrored, (_, _) => true)
+  proof sorting_pairs_opposites(subject, mirrored, (a, b) => b == a)
+  proof sorting_pairs_opposites(subject, mirrored, (a, b) => b == a.negated())
+  proof sorting_pairs_opposites(subject, mirrored, (a, b) => b == a.conjugate())
+
   Symmetry {
     structural,
     symmetric: structural and symmetric,
-    skew_symmetric: structural and skew_symmetric and is_zero_on_diagonal,
-    hermitian: structural and hermitian and is_real_on_diagonal,
+    skew_symmetric: structural and skew_symmetric,
+    hermitian: structural and hermitian,
   }
+}
+
+// An entry on the diagonal is its own image, and a NaN equals its own negation here. So these two
+// also ask that the diagonal has no nonzero, or no imaginary part.
+fn is_skew_pair(entry: Entry, image: Entry) -> Bool {
+  image.value == entry.value.negated() and entry.row != entry.column
+}
+
+fn is_hermitian_pair(entry: Entry, image: Entry) -> Bool {
+  image.value == entry.value.conjugate() and (entry.row != entry.column or entry.value.is_real())
 }
 
 fn bandwidth(entries: [Entry]) -> Bandwidth {
