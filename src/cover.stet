@@ -82,6 +82,7 @@ pub fn choose(library: [Candidate], items: [u32], budget: Size) -> List<Candidat
     best_has_no_room(plans, best, offer(file, items), file.bytes, budget)
   }
 
+  // A file that wasn't tried offers no more than a smaller one that was.
   prove every file in library {
     file.bytes > budget - best.bytes or includes(best.covered, offer(file, items))
   }

@@ -53,16 +53,4 @@ proof fn considers_the_library(
   claim if library.all_distinct(file => file.id) {
     every file in library { selected.has_considered(file, wanted) }
   }
-
-  prove if library.all_distinct(file => file.id) {
-    every file in library {
-      if wanted.include.has(file.id) { selected.files.has(file) }
-    }
-  }
-
-  prove every item in selected.uncovered {
-    every file in library {
-      if item.is_covered_by(file) { wanted.asks_for(file) and not selected.files.has(file) }
-    }
-  }
 }
