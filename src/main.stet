@@ -14,7 +14,7 @@
 //   keep `State.is_valid`, and to keep a file and its matrix together.
 // - A file has too many duplicates to be deleted. `State.rules` allows one renumbering a change.
 // - A set goes over its budget, hides an item that it lacks, leaves out an included file or has one
-//   that's ruled out. `select_from` is proved not to.
+//   that's ruled out. `library.select_from` is proved not to.
 // - A saved set loses a file, or changes with the library. Every change is proved to keep
 //   `State.has_whole_sets`, and to leave the sets alone if it adds, mends or removes a file.
 // - A stranger reads the library. `add_routes` is proved to add no public route but /healthz.
