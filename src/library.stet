@@ -7,7 +7,7 @@ import ./wanted { Wanted }
 
 // These claims are about the stored files and the request itself, so they also cover what
 // `selection.select` is given.
-pub fn select_from(state: state.State, wanted: wanted.Wanted) -> selection.Selection {
+pub fn select_from(state: State, wanted: Wanted) -> Selection {
   claim if succeeds {
     result.answers(wanted) and result.files.all_distinct(file => file.id)
   }
@@ -31,7 +31,7 @@ pub fn select_from(state: state.State, wanted: wanted.Wanted) -> selection.Selec
   selection.select(candidates(state), wanted)
 }
 
-fn candidates(state: state.State) -> List<candidate.Candidate> {
+fn candidates(state: State) -> List<Candidate> {
   claim result.all_distinct(file => file.id)
   claim every file in result {
     state.files.row(file.id) is some(stored) and stands_for(file, stored)
@@ -44,16 +44,16 @@ fn candidates(state: state.State) -> List<candidate.Candidate> {
   state.files.all().map(row => candidate_for(row.key(), row.value()))
 }
 
-pub spec fn stands_for(file: candidate.Candidate, stored: state.StoredFile) -> Bool {
+pub spec fn stands_for(file: Candidate, stored: StoredFile) -> Bool {
   file.bytes == stored.contents.blob.size
     and file.properties == properties.of(stored.analysis)
     and file.fingerprint == stored.analysis.fingerprint
 }
 
-pub fn candidate_for(id: Str, file: state.StoredFile) -> candidate.Candidate {
+pub fn candidate_for(id: Str, file: StoredFile) -> Candidate {
   claim result.id == id and stands_for(result, file)
 
-  candidate.Candidate {
+  Candidate {
     id,
     name: file.name,
     bytes: file.contents.blob.size,
